@@ -1,0 +1,142 @@
+// The rules of play. Nothing here can see a process or a clock, so outside load can't change who
+// wins.
+import ./family { Card, Family, WorkerId, niceness_after }
+import ./weights { Share, share, weight }
+
+// How far a share may be from its target: half a percentage point. Linux's weights aren't exactly
+// geometric, so the same gaps in niceness give slightly different shares at different heights.
+const margin = 5
+
+// `parent` has a child as soon as `after_move` moves have been made. No two births share a move.
+pub data Birth { after_move: Size, parent: WorkerId }
+
+// `targets` has a share for each worker, including those who have yet to be born.
+pub data Puzzle {
+  founders: Family,
+  births: List<Birth>,
+  hand: List<Card>,
+  move_limit: Size,
+  targets: List<Share>,
+}
+
+pub fn Puzzle.parent_after(self, moves: Size) -> WorkerId? {
+  claim (result is none) == @births.all(birth => birth.after_move != moves)
+  claim if result is some(parent) { @births.has(Birth { after_move: moves, parent }) }
+
+  @births.first_where(birth => birth.after_move == moves)?.parent
+}
+
+// `card` is a position in the hand.
+pub data Move { card: Size, worker: WorkerId }
+
+pub type Status = playing | won | out_of_moves
+
+pub table Refusal | message: Str {
+  already_won     | "This level is already won."
+  out_of_moves    | "You have no moves left."
+  no_such_card    | "That card isn't in your hand."
+  not_born        | "That worker hasn't been born yet."
+}
+
+pub type Game {
+  pub readonly puzzle: Puzzle,
+  pub readonly family: Family,
+  pub readonly played: List<Move>,
+}
+  claim @played.size <= @puzzle.move_limit
+
+  // No card is played twice.
+  claim every i, move in @played {
+    every j in 0..i { @played[j].card != move.card }
+  }
+
+pub fn Game.new(take puzzle: Puzzle) -> Game {
+  Game { family: puzzle.founders, puzzle, played: [] }
+}
+
+pub fn is_on_target(amount: Share, target: Share) -> Bool { (amount - target).abs() <= margin }
+
+pub fn Game.is_won(self) -> Bool uses nothing {
+  spec workers = @family.workers
+  spec total = workers.map(worker => worker.niceness).sum(niceness => weight(niceness))
+
+  // Everyone is born, and the weight table puts each within half a point of its target.
+  claim result
+    == (workers.size == @puzzle.targets.size and every id, worker in workers {
+      -5 <= share(weight(worker.niceness), total) - @puzzle.targets[id] <= 5
+    })
+
+  if @family.size() != @puzzle.targets.size { return false }
+  for id, amount in @family.shares() {
+    if not is_on_target(amount, @puzzle.targets[id]) { return false }
+  }
+
+  true
+}
+
+pub fn Game.moves_left(self) -> Size { @puzzle.move_limit - @played.size }
+
+pub fn Game.status(self) -> Status uses nothing {
+  if @is_won() { :won } else if @moves_left() == 0 { :out_of_moves } else { :playing }
+}
+
+pub fn Game.holds(self, card: Size) -> Bool {
+  card < @puzzle.hand.size and @played.all(move => move.card != card)
+}
+
+pub fn Game.refusal(self, move: Move) -> Refusal? {
+  match @status() {
+    :won => :already_won
+    :out_of_moves => :out_of_moves
+    :playing if not @holds(move.card) => :no_such_card
+    :playing if move.worker >= @family.size() => :not_born
+    :playing => none
+  }
+}
+
+// Makes a move, and then any birth that's due.
+pub fn Game.play(edit self, move: Move) uses nothing {
+  spec before = old @family.workers
+
+  // Whatever is played, nobody leaves or becomes less polite.
+  claim @family.workers.size >= before.size
+  claim every id, worker in before { @family.workers[id].niceness >= worker.niceness }
+
+  claim fails == ((old self).refusal(move) is not none)
+  claim if fails { identical(self, old self) }
+  claim identical(@puzzle, old @puzzle)
+  claim if succeeds { @played == old @played + [move] }
+  claim if succeeds {
+    every id, worker in before {
+      @family.workers[id].niceness
+        == niceness_after(@puzzle.hand[move.card], move.worker, id, worker)
+    }
+  }
+
+  // A child is born just when the puzzle says so, with the niceness that its parent then has.
+  claim if succeeds {
+    if @puzzle.parent_after(@played.size) is some(parent) {
+      @family.workers.size == before.size + 1
+        and @family.workers[before.size].niceness == @family.workers[parent].niceness
+    } else {
+      @family.workers.size == before.size
+    }
+  }
+
+  if @refusal(move) is some(reason) { fail reason }
+  @family.make_polite(@puzzle.hand[move.card], move.worker)
+  @played.push(move)
+  if @puzzle.parent_after(@played.size) is some(parent) { @family.add_child(parent) }
+}
+
+// Whether these moves are all allowed, and win.
+pub fn Puzzle.is_solved_by(self, moves: [Move]) -> Bool {
+  claim if result { moves.size <= @move_limit }
+
+  var game = Game.new(self)
+  for move in moves {
+    game.play(move) catch _ { return false }
+  }
+
+  game.is_won()
+}
