@@ -1,0 +1,104 @@
+// Makes levels. A solution is drawn first, and the shares that it leads to become the targets.
+import random { Rng }
+import ./family { Card, Family, Reach, Steps }
+import ./game { Birth, Game, Move, Puzzle }
+
+pub type Level {
+  pub readonly seed: u32,
+  pub readonly number: Int,
+  pub readonly puzzle: Puzzle,
+  pub readonly solution: List<Move>,
+}
+  claim @puzzle.is_solved_by(@solution)
+
+// `singles` and `branches` count the cards of each kind. There may be more cards than moves.
+data Recipe { founders: Size, births: Size, singles: Size, branches: Size, moves: Size }
+
+// Each of the first levels brings in one idea.
+table recipe(number: Int) -> Recipe {
+  1    => Recipe { founders: 2, births: 0, singles: 2, branches: 0, moves: 1 }
+  2    => Recipe { founders: 3, births: 0, singles: 3, branches: 0, moves: 2 }
+  3    => Recipe { founders: 4, births: 0, singles: 1, branches: 1, moves: 2 }
+  4    => Recipe { founders: 3, births: 1, singles: 2, branches: 0, moves: 2 }
+  5    => Recipe { founders: 4, births: 1, singles: 2, branches: 1, moves: 3 }
+  6    => Recipe { founders: 5, births: 1, singles: 2, branches: 2, moves: 3 }
+  7    => Recipe { founders: 4, births: 2, singles: 3, branches: 1, moves: 4 }
+  8    => Recipe { founders: 5, births: 2, singles: 3, branches: 2, moves: 4 }
+  else => Recipe { founders: 5, births: 2, singles: 3, branches: 3, moves: 5 }
+}
+
+const card_steps: List<Steps> = [1, 2, 3, 4]
+
+// Below 4%, a bar is hard to read, and one step is too near the margin for winning.
+const smallest_target = 40
+
+// The same seed and number always give the same level.
+pub fn generate(seed: u32, number: Int) -> Level {
+  require number >= 1
+
+  var rng = random.stream(seed, number)
+  loop {
+    if draft(recipe(number), edit rng) is some((puzzle, solution))
+        and puzzle.is_solved_by(solution)
+        and is_interesting(puzzle, solution) {
+      return Level { seed, number, puzzle, solution }
+    }
+  }
+}
+
+// Plays random moves on a random family. Returns none if that turns out dull along the way.
+fn draft(plan: Recipe, edit rng: Rng) -> (Puzzle, List<Move>)? {
+  var founders = Family.new()
+  for size in 1..plan.founders { founders.add_child(rng.below(size)) }
+
+  hand = deal(:one, plan.singles, edit rng) + deal(:branch, plan.branches, edit rng)
+  var to_play = List.filled_by(hand.size, card => Size(card))
+  rng.shuffle(edit to_play)
+  to_play.truncate(plan.moves)
+
+  // No birth follows the last move, since the player could do nothing about it.
+  birth_moves = rng.sample(List.filled_by(plan.moves - 1, i => i + 1), plan.births)
+  var workers = copy founders, births = List<Birth>(), solution = List<Move>()
+  for card in to_play {
+    worker = rng.below(workers.size())
+    if hand[card].reach is :branch and not workers.has_children(worker) { return none }
+    workers.make_polite(hand[card], worker)
+    solution.push(Move { card, worker })
+    if birth_moves.has(solution.size) {
+      parent = rng.below(workers.size())
+      if workers.workers[parent].niceness == 0 { return none }  // There's nothing to inherit.
+      workers.add_child(parent)
+      births.push(Birth { after_move: solution.size, parent })
+    }
+  }
+
+  (Puzzle { founders, births, hand, move_limit: plan.moves, targets: workers.shares() }, solution)
+}
+
+// The cards are all different, and sorted so that their order gives nothing away.
+fn deal(reach: Reach, count: Size, edit rng: Rng) -> List<Card> {
+  rng.sample(card_steps, count).sorted().map(steps => Card { reach, steps })
+}
+
+fn is_interesting(puzzle: Puzzle, solution: [Move]) -> Bool {
+  order_matters = not puzzle.is_solved_by(solution.reversed())
+
+  // If everyone became more polite, some of the moves would only cancel others.
+  leaves_someone_at_zero =
+    family_after(puzzle, solution).workers.any(worker => worker.niceness == 0)
+  leaves_someone_at_zero
+    and (order_matters or puzzle.births.is_empty())
+    and puzzle.targets.all(target => target >= smallest_target)
+}
+
+fn family_after(puzzle: Puzzle, solution: [Move]) -> Family {
+  var game = Game.new(puzzle)
+  for move in solution {
+    game.play(move) catch refusal { panic("{refusal.message}") }
+  }
+
+  game.family
+}
+
+// The whole family, as the known solution leaves it.
+pub fn Level.solved_family(self) -> Family { family_after(@puzzle, @solution) }
