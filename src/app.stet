@@ -1,0 +1,63 @@
+// A player's session: the level, the game so far, and the move that they're considering. This
+// module knows nothing about the screen or the processes.
+import ./family { Family, WorkerId }
+import ./game { Game, Move }
+import ./levels { Level }
+
+// `attempt` counts the games that have been started, on any level.
+pub type App {
+  pub readonly level: Level,
+  pub readonly game: Game,
+  pub readonly attempt: Int = 1,
+  pub readonly card: Size = 0,
+  pub readonly worker: WorkerId = 0,
+}
+
+pub fn App.new(seed: u32, number: Int) -> App {
+  level = levels.generate(seed, number)
+  App { game: Game.new(level.puzzle), level }
+}
+
+pub fn App.restart(edit self) {
+  self = App { level: @level, game: Game.new(@level.puzzle), attempt: @attempt + 1 }
+}
+
+pub fn App.next_level(edit self) {
+  @level = levels.generate(@level.seed, @level.number + 1)
+  @restart()
+}
+
+// Moves the selection up or down the family tree, and around its ends.
+pub fn App.choose_worker(edit self, step: Int) {
+  order = @game.family.in_tree_order()
+  at = order.find(@worker) else panic("the selected worker is in the family")
+  @worker = order[(at + step).floor_mod(order.size)]
+}
+
+// Moves the selection to the next card in that direction that's still in the hand, if there is one.
+pub fn App.choose_card(edit self, step: Int) {
+  cards = @game.puzzle.hand.size
+  for distance in 1..=cards {
+    card = (@card + step * distance).floor_mod(cards)
+    if @game.holds(card) {
+      @card = card
+      return
+    }
+  }
+}
+
+pub fn App.selected_move(self) -> Move { Move { card: @card, worker: @worker } }
+
+// The selection is always a move that's allowed, so this does nothing only if the game is over.
+pub fn App.play(edit self) {
+  if @game.status() is not :playing { return }
+  @game.play(@selected_move()) catch refusal { panic("{refusal.message}") }
+  @choose_card(1)
+}
+
+// The family as the selected move would leave it, with any child who's then born.
+pub fn App.preview(self) -> Family? {
+  var game = copy @game
+  game.play(@selected_move()) catch _ { return none }
+  game.family
+}
