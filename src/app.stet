@@ -19,7 +19,9 @@ pub fn App.new(seed: u32, number: Int) -> App {
 }
 
 pub fn App.restart(edit self) {
-  self = App { level: @level, game: Game.new(@level.puzzle), attempt: @attempt + 1 }
+  @game = Game.new(copy @level.puzzle)
+  (@card, @worker) = (0, 0)
+  @attempt += 1
 }
 
 pub fn App.next_level(edit self) {

@@ -6,18 +6,29 @@ import io
 import screen_io { ScreenIo }
 import terminal
 import extra/term_ui as ui
+import ./app { App }
 import ./view
 
 // A puzzle: reach the target processor shares, only by making processes more polite.
-data Options is cli.Cli {}
+data Options {
+  level: LevelNumber = 1,  // start at this level
+  seed: u32?,              // play the levels that this seed gives, and not random ones
+}
+
+type LevelNumber = u32 where it >= 1, "has to be at least 1"
+
+Options is cli.Cli {}
+
+// A random seed is short enough to pass on to a friend.
+const random_seeds = 100_000
 
 // How long the program has to finish after a signal such as SIGTERM.
 const time_to_stop = 5s
 
 // Takes over the terminal, runs the view until it ends, and then puts the terminal back.
-fn run_on_screen() -> ui.Ending {
+fn run_on_screen(edit state: App) -> ui.Ending {
   (ending, received) = terminal.full_screen(time_to_stop, screen => with ScreenIo = screen.io() {
-    ui.run_without_undo((edit provider) => with ui.View = edit provider { view.show() })
+    ui.run_without_undo((edit provider) => with ui.View = edit provider { view.show(edit state) })
   })
 
   // If a signal stopped the program, it exits by that signal once main has returned.
@@ -26,8 +37,9 @@ fn run_on_screen() -> ui.Ending {
 }
 
 fn main() -> u8 {
-  _ = cli.read<Options>("after-you") catch e { return cli.report(e) }
-  ending = run_on_screen() catch e {
+  options = cli.read<Options>("after-you") catch e { return cli.report(e) }
+  var state = App.new(options.seed else u32(Random.below(random_seeds)), options.level)
+  ending = run_on_screen(edit state) catch e {
     return io.report(1, "after-you: can't use the terminal: {e}")
   }
 

@@ -1,22 +1,97 @@
 // What the screen shows, and what each key does.
 import extra/term_ui as ui
-import ./weights
+import extra/tui { Run, Style }
+import ./app { App }
+import ./board
+import ./family { Card }
 
-pub fn show() {
-  ui.panel("After You, Please", height: :fill, () => weight_table())
-  if ui.is_pressed(:char('q'), help: "quit") { ui.quit() }
-  ui.key_help()
+const bold = Style { bold: true }
+const faint = Style { dim: true }
+
+// This runs again after every key or timer, so it changes the state only inside a handler.
+pub fn show(edit state: App) {
+  ui.column(height: :fill, padding: (1, 0), () => {
+    title(state)
+    ui.column(gap: 1, padding: (0, 1), () => {
+      ui.canvas(height: :fixed(board.height(state)), (edit frame) => board.draw(edit frame, state))
+      hand(state)
+    })
+
+    message(state)
+    ui.spacer()
+    ui.label(key_help(state), style: faint)
+  })
+
+  handle_keys(edit state)
 }
 
-fn weight_table() {
-  for first in [0, 10] {
-    var nicenesses = "niceness", amounts = "weight  "
-    for niceness in first..first + 10 {
-      nicenesses.add("{niceness}".pad_start(6))
-      amounts.add("{weights.weight(niceness)}".pad_start(6))
-    }
+fn handle_keys(edit state: App) {
+  if ui.is_pressed(:up) { state.choose_worker(-1) }
+  if ui.is_pressed(:down) { state.choose_worker(1) }
+  if ui.is_pressed(:left) { state.choose_card(-1) }
+  if ui.is_pressed(:right) { state.choose_card(1) }
+  if ui.is_pressed(:enter) { state.play() }
+  if ui.is_pressed(:char('r')) { state.restart() }
+  if state.game.is_won() and ui.is_pressed(:char('n')) { state.next_level() }
+  if ui.is_pressed(:char('q')) { ui.quit() }
+}
 
-    ui.label(nicenesses)
-    ui.label(amounts)
+fn key_help(state: App) -> Str {
+  match state.game.status() {
+    :playing => "↑↓ worker  ←→ card  Enter play  r restart  q quit"
+    :won => "n next level  r replay  q quit"
+    :out_of_moves => "r restart  q quit"
   }
+}
+
+fn title(state: App) {
+  ui.row(gap: 2, () => {
+    ui.label("After You, Please", style: bold)
+    ui.label("Level {state.level.number}")
+    ui.label("seed {state.level.seed}", style: faint)
+    ui.spacer()
+    ui.label("{state.game.moves_left().with_noun("move", "moves")} left", style: bold)
+  })
+}
+
+fn card_text(card: Card) -> Text { "+{card.steps} {card.reach.name}" }
+
+fn hand(state: App) {
+  var runs = [Run { text: "  Cards ", style: faint }] + List<Run>()
+  for position, card in state.game.puzzle.hand {
+    is_selected = position == state.card and state.game.status() is :playing
+    style = Style { bold: is_selected, reverse: is_selected }
+    runs.push(
+      if state.game.holds(position) {
+        Run { text: "[{card_text(card)}]", style }
+      } else {
+        Run { text: "·".repeat(card_text(card).size + 2), style: faint }
+      }
+    )
+    runs.push(Run { text: " " })
+  }
+
+  ui.styled_text(runs, wraps: false)
+}
+
+fn message(state: App) {
+  match state.game.status() {
+    :playing => ui.text(tip(state.level.number))
+    :won => ui.text("Solved! Everyone has their share. How very kind.", style: Style {
+      color: :green,
+      bold: true,
+    })
+    :out_of_moves => ui.text(
+      "Out of moves. Politeness can't be taken back, so restart with new workers.",
+      style: Style { color: :red, bold: true },
+    )
+  }
+}
+
+table tip(level_number: Int) -> Str {
+  1    => "These workers share one processor. Play a card to make one more polite, so that each share meets its target."
+  2    => "Each step of niceness costs about a fifth of a worker's weight. Three steps roughly halve it."
+  3    => "A branch card reaches a worker and all of its descendants."
+  4    => "A child is on the way. It starts with the niceness that its parent has at that moment, so the order of your moves matters."
+  else => "Bring every share within half a point of its target."
 }
