@@ -5,14 +5,22 @@ import cli
 import io
 import screen_io { ScreenIo }
 import terminal
+import unix { Process, ProcessControl }
 import extra/term_ui as ui
 import ./app { App }
 import ./view
+import ./worker
+
+// The program only ever sets a niceness that's above the one which it has just read.
+claim before ProcessControl.nice(niceness) {
+  last Process.priority returned :ok(current) and niceness > current
+}
 
 // A puzzle: reach the target processor shares, only by making processes more polite.
 data Options {
   level: LevelNumber = 1,  // start at this level
   seed: u32?,              // play the levels that this seed gives, and not random ones
+  worker: u8?,             // be one of the workers (the game passes this to itself)
 }
 
 type LevelNumber = u32 where it >= 1, "has to be at least 1"
@@ -38,6 +46,7 @@ fn run_on_screen(edit state: App) -> ui.Ending {
 
 fn main() -> u8 {
   options = cli.read<Options>("after-you") catch e { return cli.report(e) }
+  if options.worker is some(id) { return worker.run(id) }
   var state = App.new(options.seed else u32(Random.below(random_seeds)), options.level)
   ending = run_on_screen(edit state) catch e {
     return io.report(1, "after-you: can't use the terminal: {e}")

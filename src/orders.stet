@@ -29,7 +29,7 @@ pub fn for_game(game: Game) -> List<Order> {
   var replay = Game.new(game.puzzle)
   var orders = births_from(1, replay)
   for move in game.played {
-    before = replay.family
+    before = copy replay.family
     replay.play(move) catch refusal { panic("{refusal.message}") }
     for id, worker in before.workers {
       niceness = replay.family.workers[id].niceness
