@@ -8,6 +8,7 @@ import terminal
 import unix { Process, ProcessControl }
 import extra/term_ui as ui
 import ./app { App }
+import ./crew { Crew }
 import ./view
 import ./worker
 
@@ -35,9 +36,16 @@ const time_to_stop = 5s
 
 // Takes over the terminal, runs the view until it ends, and then puts the terminal back.
 fn run_on_screen(edit state: App) -> ui.Ending {
+  var workers = Crew.new()
   (ending, received) = terminal.full_screen(time_to_stop, screen => with ScreenIo = screen.io() {
-    ui.run_without_undo((edit provider) => with ui.View = edit provider { view.show(edit state) })
+    ui.run_without_undo((edit provider) => with ui.View = edit provider {
+      workers.follow(state.attempt, state.game)
+      if ui.every("listen", 250ms) { workers.listen() }
+      view.show(edit state)
+    })
   })
+
+  workers.dismiss()
 
   // If a signal stopped the program, it exits by that signal once main has returned.
   if received is some(signal) { Signals.exit_with_signal(signal) }
@@ -47,6 +55,13 @@ fn run_on_screen(edit state: App) -> ui.Ending {
 fn main() -> u8 {
   options = cli.read<Options>("after-you") catch e { return cli.report(e) }
   if options.worker is some(id) { return worker.run(id) }
+  if Process.priority() is :ok(niceness) and niceness > 0 {
+    return io.report(
+      1,
+      "after-you: workers start at niceness 0, but the game was started at {niceness}, and can't take that back",
+    )
+  }
+
   var state = App.new(options.seed else u32(Random.below(random_seeds)), options.level)
   ending = run_on_screen(edit state) catch e {
     return io.report(1, "after-you: can't use the terminal: {e}")

@@ -1,9 +1,19 @@
 // These tests run the real main on a fake terminal. Time is simulated, so waiting takes no time.
+import exec { FakeExec, FakeStreams, Script, Scripts }
 import sockets { FakeSignals }
 import system { FakeEnv, FakeLog, FakeStdin, FakeStdout }
-import unix { FakeTerminal }
+import unix { FakeProcess, FakeTerminal }
 
-with Env = FakeEnv.new(),
+fn fake_workers() -> FakeExec {
+  var programs = FakeExec.new()
+  programs.register("/proc/self/exe", Script { steps: [:stdout("hello 0 70\n"), :read_to_end] })
+  programs
+}
+
+with Env = FakeEnv { vars: Map(), arguments: ["--seed", "1"] },
+  Exec, Scripts = fake_workers(),
+  Net = FakeStreams.new(),
+  Process, ProcessControl = FakeProcess.new(),
   Log = FakeLog.new(),
   Signals = FakeSignals.new(),
   Stdin = FakeStdin { input: [], stays_open: true },
@@ -34,4 +44,23 @@ test "the terminal is put back after SIGTERM" {
 test "it says so if there's no terminal" {
   Terminal.attached = false
   expect main() == 1 and Log.lines.any(line => line.contains("can't use the terminal"))
+}
+
+test "a move reaches the workers, and a restart or a new level replaces them" {
+  run_as_written()
+  Stdin.after(1s, "\r")
+  Stdin.after(2s, "r\x1b[B\x1b[C\r")
+  Stdin.after(3s, "n")
+  Stdin.after(4s, "q")
+  expect main() == 0 and Exec.calls.size == 3
+  expect Exec.stdin_of(0) == "child 0 1\nnice 0 1\n"
+  expect Exec.stdin_of(1) == "child 0 1\nnice 1 4\n"
+  expect Exec.signals.count(signal => signal == :kill) >= 3
+}
+
+test "it won't start if it's too polite itself" {
+  run_as_written()
+  Process.niceness = 5
+  expect main() == 1 and Log.lines.any(line => line.contains("was started at 5"))
+  expect Exec.calls.is_empty()
 }

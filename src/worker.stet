@@ -32,6 +32,12 @@ pub fn Started.tell(self, order: Order) {
   @input.add(order.line()) catch _ {}
 }
 
+// Kills the worker, and waits for it to go.
+pub fn Started.stop(self) {
+  _ = exec.stop(@child, :kill, 1s)
+  Net.close(@input)
+}
+
 // Works until standard input ends, which means that the parent is gone.
 pub fn run(id: WorkerId) -> u8 {
   (code, _) = tasks.race(

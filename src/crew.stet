@@ -1,0 +1,89 @@
+// The real processes behind a game. The game tells them what has happened, and never waits for an
+// answer, since a very polite worker may not get the processor for a second or more.
+import exec
+import net
+import streams { LineReader }
+import system
+import unix { Process }
+import ./family { WorkerId }
+import ./game { Game }
+import ./orders
+import ./worker { Started }
+
+// The workers of one attempt. They all print to `output`.
+type Running { first: Started, output: net.ConnId, lines: LineReader, orders_sent: Size = 0 }
+
+// `pids` has the workers who have said hello. `trouble` is the first thing that went wrong.
+pub type Crew {
+  pub readonly cpu: Int,
+  pub readonly pids: Map<WorkerId, Int> = Map(),
+  pub readonly trouble: Text? = none,
+  attempt: Int? = none,
+  running: Running? = none,
+}
+
+// Takes the last processor that this program may use, since interrupts tend to land on the first.
+pub fn Crew.new() -> Crew {
+  Crew { cpu: Process.cpus().last() else panic("this program is running on something") }
+}
+
+// Brings the processes up to date with the game. A new attempt gets all new workers.
+pub fn Crew.follow(edit self, attempt: Int, game: Game) {
+  if @attempt != attempt {
+    @dismiss()
+    @attempt = attempt
+    @running = start_first(@cpu) catch e {
+      @trouble = "{e}"
+      none
+    }
+  }
+
+  if edit @running is some(running) {
+    all_orders = orders.for_game(game)
+    for order in all_orders[running.orders_sent..] { running.first.tell(order) }
+    running.orders_sent = all_orders.size
+  }
+}
+
+fn start_first(cpu: Int) -> Running? {
+  // As a tree, the family is killed as a whole, even if this program is killed first.
+  options = exec.Start {
+    output: :pipe,
+    error: :same_as_output,
+    group: :tree(0s),
+    priority: 0,
+    cpus: [cpu],
+  }
+
+  first = worker.start(0, options)
+  output = Exec.stream(first.child, :output) else panic("the output is a pipe")
+  Running { first, output, lines: LineReader.new(system.no_limit) }
+}
+
+// Takes in what the workers have printed so far.
+pub fn Crew.listen(edit self) {
+  edit running = @running else return
+  var bytes = List<u8>()
+  _ = Net.read_some(running.output, edit bytes, 4096)
+  while (running.lines.next_from_buffer(edit bytes, false) catch _ {
+    panic("lines have no limit")
+  }) {
+    line = running.lines.line()
+    if orders.parse_greeting(line) is some(greeting) {
+      @pids[greeting.worker] = greeting.pid
+    } else if @trouble is none {
+      @trouble = line.utf8_lossy()
+    }
+  }
+}
+
+// Kills every worker, and waits for them to go.
+pub fn Crew.dismiss(edit self) {
+  if @running.take() is some(running) {
+    running.first.stop()
+    Net.close(running.output)
+  }
+
+  @pids.clear()
+  @trouble = none
+}

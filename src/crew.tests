@@ -1,0 +1,52 @@
+import exec { FakeExec, FakeStreams, Script, Scripts }
+import tasks
+import unix { FakeProcess }
+import ./samples
+
+with Exec, Scripts = FakeExec.new(), Net = FakeStreams.new(), Process = FakeProcess.new()
+
+fn started_with(script: Script) -> Crew {
+  Exec.register("/proc/self/exe", script)
+  var workers = Crew.new()
+  workers.follow(1, Game.new(samples.puzzle()))
+  workers
+}
+
+fn Crew.listen_after(edit self, time: Duration) {
+  _ = tasks.sleep(time)
+  @listen()
+}
+
+test "the first worker starts at niceness 0 on one processor, and gets each order once" {
+  var workers = started_with(Script { steps: [:read_to_end] }), game = Game.new(samples.puzzle())
+  game.play(samples.solution()[0])
+  workers.follow(1, game)
+  workers.follow(1, game)
+  expect Exec.calls == [["/proc/self/exe", "--worker", "0"]]
+  expect Exec.start_settings[0].priority == 0 and Exec.start_settings[0].cpus == [3]
+  expect Exec.stdin_of(0) == "child 0 1\nnice 1 2\nchild 1 2\n"
+}
+
+test "greetings are collected as they arrive, and forgotten at a restart" {
+  var workers = started_with(Script {
+    steps: [:stdout("hello 0 70\nhello 1 7"), :sleep(2s), :stdout("1\n"), :read_to_end],
+  })
+
+  workers.listen_after(1s)
+  expect workers.pids.values() == [70]
+  workers.listen_after(2s)
+  expect workers.pids.values() == [70, 71] and workers.trouble is none
+
+  workers.follow(2, Game.new(samples.puzzle()))
+  expect workers.pids.is_empty() and Exec.calls.size == 2
+}
+
+test "a worker's complaint is kept" {
+  var workers = started_with(Script { steps: [:stdout("worker 0: no luck\nmore\n")], code: 1 })
+  workers.listen_after(1s)
+  expect workers.trouble == "worker 0: no luck"
+}
+
+test "so is a failure to start" {
+  expect started_with(Script { runnable: false }).trouble == "this program can't be run as a worker"
+}
