@@ -1,0 +1,65 @@
+import system { FakeDisk }
+
+const stat_line =
+  "2007 (a) (b 1) R 2000 2000 1522 0 -1 4194304 101 0 0 0 250 7 90 80 25 5 2 0 36663 3133440 382\n"
+
+test "a stat line is read, whatever the process is named" {
+  expect parse_stat(stat_line)
+    == Stat { pid: 2007, niceness: 5, ticks: 257, start_time: 36663, has_exited: false }
+  expect parse_stat(stat_line.replace(" R ", " Z "))?.has_exited == true
+  expect parse_stat(each("", "2007 (a) R 1 2 3", stat_line.replace("250", "-9"))) is none
+}
+
+test "only a missing file means that the process is gone" with Fs = FakeDisk.new() {
+  Fs.files["/proc/2007/stat"] = copy stat_line.bytes
+  Fs.files["/proc/8/stat"] = copy "nonsense".bytes
+  expect read_stat(2007)?.ticks == 257 and read_stat(9) is none
+  expect read_stat(8) fails io.Error { reason: :invalid, .. }
+}
+
+// Each worker is given as its niceness and its ticks.
+fn stats(workers: [(Int, Size)]) -> Map<WorkerId, Stat> {
+  var found = Map<WorkerId, Stat>()
+  for id, (niceness, ticks) in workers {
+    found[id] = Stat { pid: 70 + id, niceness, ticks, start_time: 1, has_exited: false }
+  }
+
+  found
+}
+
+test "shares are of what the family got, so outside load only shows in the total" {
+  var meter = Meter.new()
+  meter.record(0s, stats([(0, 500), (5, 500)]))
+  expect meter.usage() is none
+  meter.record(2s, stats([(0, 575), (5, 525)]))
+  expect meter.usage() == Usage { shares: Map.of_pairs([(0, 750), (1, 250)]), family_percent: 50 }
+}
+
+test "measuring starts afresh after a move, a birth, a death or a long pause" {
+  var meter = Meter.new()
+  meter.record(0s, stats([(0, 0), (0, 0)]))
+  meter.record(1s, stats([(0, 50), (0, 50)]))
+  match each(0..4) {
+    0 => meter.record(2s, stats([(0, 100), (3, 100)]))
+    1 => meter.record(2s, stats([(0, 100), (0, 100), (0, 0)]))
+    2 => meter.record(2s, stats([(0, 100)]))
+    else => meter.record(1m, stats([(0, 100), (0, 100)]))
+  }
+
+  expect meter.usage() is none
+}
+
+test "workers who get no time have no shares" {
+  var meter = Meter.new()
+  for time in [0s, 1s] { meter.record(time, stats([(0, 9), (0, 9)])) }
+  expect meter.usage() is none
+}
+
+test "a zombie, or a stranger with a worker's pid, isn't measured" {
+  var meter = Meter.new(), found = stats([(0, 0), (0, 0), (0, 0)])
+  meter.record(0s, found)
+  found[1].has_exited = true
+  found[2].start_time = 2
+  meter.record(1s, found)
+  expect meter.latest(0) is not none and meter.latest(1) is none and meter.latest(2) is none
+}
