@@ -1,6 +1,8 @@
-// Draws the family tree, with each worker's niceness, its predicted share and its target.
+// Draws the family tree, with each worker's niceness, its predicted share, its target and its live
+// share.
 import extra/tui { Color, Frame, Style }
 import ./app { App }
+import ./crew { Live }
 import ./family { Family, WorkerId }
 import ./game { is_on_target }
 import ./weights { Share, percent }
@@ -13,21 +15,28 @@ pub fn name(id: WorkerId) -> Str { names[id] }
 pub fn height(state: App) -> Size { 1 + 2 * state.game.puzzle.targets.size }
 
 const niceness_column = 18
-const predicted_column = 27
+const predicted_column = 26
+
+// The room after a bar, for its percentage and, after a prediction, for a preview.
+const predicted_text_width = 17
+const live_text_width = 7
 
 const faint = Style { dim: true }
 const preview_style = Style { color: :magenta, bold: true }
 const target_color: Color = :yellow
+const live_color: Color = :numbered(75)
 
 // Every bar is drawn to one scale, on which `full_share` fills `width` cells.
 data Scale { width: Size, full_share: Size }
 
-pub fn draw(edit frame: Frame, state: App) {
+fn Scale.live_column(self) -> Int { predicted_column + @width + predicted_text_width }
+
+pub fn draw(edit frame: Frame, state: App, live: Live) {
   everyone = state.level.solved_family()
   shares = state.game.family.shares()
   largest = (shares + state.game.puzzle.targets).max() else panic("a family is never empty")
   scale = Scale {
-    width: max(frame.columns - predicted_column - 16, 0),
+    width: max(frame.columns - predicted_column - predicted_text_width - live_text_width, 0) / 2,
     full_share: largest.round_up(100),
   }
 
@@ -38,10 +47,12 @@ pub fn draw(edit frame: Frame, state: App) {
   frame.put(predicted_column, 0, "Predicted", Style { color: :cyan })
   frame.put(predicted_column + 10, 0, "over", faint)
   frame.put(predicted_column + 15, 0, "target", Style { color: target_color })
+  frame.put(scale.live_column(), 0, "Live, from /proc", Style { color: live_color })
   for position, id in everyone.in_tree_order() {
     row = 1 + 2 * position
     draw_name(edit frame, row, state, everyone, id)
     draw_prediction(edit frame, row, state, scale, id)
+    if id < state.game.family.size() { draw_live(edit frame, row, live, scale, id) }
     if preview is some(next) {
       draw_preview(edit frame, row, state.game.family, next, scale, id)
     }
@@ -114,6 +125,17 @@ fn draw_preview(
   frame.put(predicted_column + scale.width + 8, row, "→ {percent(next.shares()[id])}", style)
 }
 
+fn draw_live(edit frame: Frame, row: Int, live: Live, scale: Scale, id: WorkerId) {
+  column = scale.live_column()
+  pid = live.pids.get(id) else return frame.put(column, row, "starting", faint)
+  stat = live.meter.latest(id)
+    else return frame.put(column, row, "pid {pid} is gone", Style { color: :red })
+
+  frame.put(column, row + 1, "pid {pid}  nice {stat.niceness}", faint)
+  usage = live.meter.usage() else return frame.put(column, row, "measuring", faint)
+  draw_bar(edit frame, column, row, scale, usage.shares[id], :lower, live_color)
+}
+
 // A bar fills half of its row, so that a prediction touches its target and not the next worker's.
 table Half | cell: Str | half_cell: Str {
   upper    | "▀"       | "▘"
@@ -129,7 +151,9 @@ fn draw_bar(
   half: Half,
   color: Color,
 ) {
-  half_cells = (2 * scale.width * amount).ceil_div(scale.full_share)
+  // The scale doesn't follow the live shares, or it would jitter, so one of them may run off its
+  // end.
+  half_cells = (2 * scale.width * min(amount, scale.full_share)).ceil_div(scale.full_share)
   bar = half.cell.repeat(half_cells / 2) + half.half_cell.repeat(half_cells % 2)
   frame.put(column, row, bar, Style { color })
   frame.put(column + scale.width + 1, row, percent(amount).pad_start(6), Style { color })

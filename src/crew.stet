@@ -7,24 +7,28 @@ import system
 import unix { Process }
 import ./family { WorkerId }
 import ./game { Game }
+import ./meter { Meter, Stat }
 import ./orders
 import ./worker { Started }
 
 // The workers of one attempt. They all print to `output`.
 type Running { first: Started, output: net.ConnId, lines: LineReader, orders_sent: Size = 0 }
 
-// `pids` has the workers who have said hello. `trouble` is the first thing that went wrong.
-pub type Crew {
-  pub readonly cpu: Int,
-  pub readonly pids: Map<WorkerId, Int> = Map(),
-  pub readonly trouble: Text? = none,
-  attempt: Int? = none,
-  running: Running? = none,
+// What's known of the real processes. `pids` has the workers who have said hello, and `trouble` is
+// the first thing that went wrong.
+pub data Live {
+  cpu: Int,
+  pids: Map<WorkerId, Int> = Map(),
+  meter: Meter = Meter.new(),
+  trouble: Text? = none,
 }
+
+pub type Crew { pub readonly live: Live, attempt: Int? = none, running: Running? = none }
 
 // Takes the last processor that this program may use, since interrupts tend to land on the first.
 pub fn Crew.new() -> Crew {
-  Crew { cpu: Process.cpus().last() else panic("this program is running on something") }
+  cpu = Process.cpus().last() else panic("this program is running on something")
+  Crew { live: Live { cpu } }
 }
 
 // Brings the processes up to date with the game. A new attempt gets all new workers.
@@ -32,8 +36,8 @@ pub fn Crew.follow(edit self, attempt: Int, game: Game) {
   if @attempt != attempt {
     @dismiss()
     @attempt = attempt
-    @running = start_first(@cpu) catch e {
-      @trouble = "{e}"
+    @running = start_first(@live.cpu) catch e {
+      @live.trouble = "{e}"
       none
     }
   }
@@ -70,11 +74,26 @@ pub fn Crew.listen(edit self) {
   }) {
     line = running.lines.line()
     if orders.parse_greeting(line) is some(greeting) {
-      @pids[greeting.worker] = greeting.pid
-    } else if @trouble is none {
-      @trouble = line.utf8_lossy()
+      @live.pids[greeting.worker] = greeting.pid
+    } else if @live.trouble is none {
+      @live.trouble = line.utf8_lossy()
     }
   }
+}
+
+// Looks up each worker in /proc. `time` is counted from any fixed moment.
+pub fn Crew.measure(edit self, time: Duration) {
+  var found = Map<WorkerId, Stat>()
+  for id, pid in @live.pids {
+    stat = meter.read_stat(pid) catch e {
+      if @live.trouble is none { @live.trouble = "{e}" }
+      continue
+    }
+
+    if stat is some(known) { found[id] = known }
+  }
+
+  @live.meter.record(time, found)
 }
 
 // Kills every worker, and waits for them to go.
@@ -84,6 +103,5 @@ pub fn Crew.dismiss(edit self) {
     Net.close(running.output)
   }
 
-  @pids.clear()
-  @trouble = none
+  @live = Live { cpu: @live.cpu }
 }

@@ -1,4 +1,5 @@
 import exec { FakeExec, FakeStreams, Script, Scripts }
+import system { FakeDisk }
 import tasks
 import unix { FakeProcess }
 import ./samples
@@ -33,20 +34,30 @@ test "greetings are collected as they arrive, and forgotten at a restart" {
   })
 
   workers.listen_after(1s)
-  expect workers.pids.values() == [70]
+  expect workers.live.pids.values() == [70]
   workers.listen_after(2s)
-  expect workers.pids.values() == [70, 71] and workers.trouble is none
+  expect workers.live.pids.values() == [70, 71] and workers.live.trouble is none
 
   workers.follow(2, Game.new(samples.puzzle()))
-  expect workers.pids.is_empty() and Exec.calls.size == 2
+  expect workers.live.pids.is_empty() and Exec.calls.size == 2
 }
 
 test "a worker's complaint is kept" {
   var workers = started_with(Script { steps: [:stdout("worker 0: no luck\nmore\n")], code: 1 })
   workers.listen_after(1s)
-  expect workers.trouble == "worker 0: no luck"
+  expect workers.live.trouble == "worker 0: no luck"
 }
 
 test "so is a failure to start" {
-  expect started_with(Script { runnable: false }).trouble == "this program can't be run as a worker"
+  expect started_with(Script { runnable: false }).live.trouble
+    == "this program can't be run as a worker"
+}
+
+test "the workers who have said hello are looked up in /proc" with Fs = FakeDisk.new() {
+  Fs.files["/proc/70/stat"] = copy "70 (exe) R 1 1 1 0 -1 0 0 0 0 0 40 2 0 0 23 3 1 0 99 0".bytes
+  var workers = started_with(Script { steps: [:stdout("hello 0 70\nhello 1 71\n"), :read_to_end] })
+  workers.listen_after(1s)
+  workers.measure(1s)
+  expect workers.live.meter.latest(0)?.niceness == 3
+  expect workers.live.meter.latest(1) is none and workers.live.trouble is none
 }

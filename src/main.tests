@@ -1,7 +1,7 @@
 // These tests run the real main on a fake terminal. Time is simulated, so waiting takes no time.
 import exec { FakeExec, FakeStreams, Script, Scripts }
 import sockets { FakeSignals }
-import system { FakeEnv, FakeLog, FakeStdin, FakeStdout }
+import system { FakeDisk, FakeEnv, FakeLog, FakeStdin, FakeStdout }
 import unix { FakeProcess, FakeTerminal }
 
 fn fake_workers() -> FakeExec {
@@ -14,6 +14,7 @@ with Env = FakeEnv { vars: Map(), arguments: ["--seed", "1"] },
   Exec, Scripts = fake_workers(),
   Net = FakeStreams.new(),
   Process, ProcessControl = FakeProcess.new(),
+  Fs = FakeDisk.new(),
   Log = FakeLog.new(),
   Signals = FakeSignals.new(),
   Stdin = FakeStdin { input: [], stays_open: true },

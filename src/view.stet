@@ -3,22 +3,27 @@ import extra/term_ui as ui
 import extra/tui { Run, Style }
 import ./app { App }
 import ./board
+import ./crew { Live }
 import ./family { Card }
 
 const bold = Style { bold: true }
 const faint = Style { dim: true }
 
 // This runs again after every key or timer, so it changes the state only inside a handler.
-pub fn show(edit state: App) {
+pub fn show(edit state: App, live: Live) {
   ui.column(height: :fill, padding: (1, 0), () => {
     title(state)
     ui.column(gap: 1, padding: (0, 1), () => {
-      ui.canvas(height: :fixed(board.height(state)), (edit frame) => board.draw(edit frame, state))
+      ui.canvas(
+        height: :fixed(board.height(state)),
+        (edit frame) => board.draw(edit frame, state, live),
+      )
       hand(state)
     })
 
     message(state)
     ui.spacer()
+    live_summary(live)
     ui.label(key_help(state), style: faint)
   })
 
@@ -52,6 +57,20 @@ fn title(state: App) {
     ui.spacer()
     ui.label("{state.game.moves_left().with_noun("move", "moves")} left", style: bold)
   })
+}
+
+fn live_summary(live: Live) {
+  if live.trouble is some(trouble) {
+    return ui.label("Trouble with the workers: {trouble}", style: Style { color: :red })
+  }
+
+  portion = if live.meter.usage() is some(usage) {
+    ", and get {usage.family_percent}% of it"
+  } else {
+    ""
+  }
+
+  ui.label("The workers share processor {live.cpu}{portion}.", style: faint)
 }
 
 fn card_text(card: Card) -> Text { "+{card.steps} {card.reach.name}" }

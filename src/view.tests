@@ -1,13 +1,15 @@
 // A Session runs the view with no terminal.
+import ./family { WorkerId }
+import ./meter { Stat }
 
 const down = "\x1b[B"
 const right = "\x1b[C"
 
 // Returns the text on the screen after these keys are typed.
-fn screen_after(level_number: Int, keys: Str) -> Text {
+fn screen_after(level_number: Int, keys: Str, live: Live = Live { cpu: 3 }) -> Text {
   var state = App.new(1, level_number), session = ui.Session.new((80, 24))
   session.send_keys(keys)
-  session.render((edit provider) => with ui.View = edit provider { show(edit state) }).text()
+  session.render((edit provider) => with ui.View = edit provider { show(edit state, live) }).text()
 }
 
 // Returns a worker's two rows, without their bars and with one space between words.
@@ -21,14 +23,14 @@ fn rows_of(name: Str, screen: Str) -> Text {
 test "a level shows predictions, targets, the cards and the selected move" {
   screen = screen_after(1, "")
   expect screen.contains("Level 1") and screen.contains("1 move left")
-  expect rows_of("Ada", screen) == "▸ Ada 0 → 1 50.0% → 44.5% / 70.8%"
-  expect rows_of("Bea", screen) == "Bea 0 50.0% → 55.5% / 29.2%"
+  expect rows_of("Ada", screen) == "▸ Ada 0 → 1 50.0% → 44.5% starting / 70.8%"
+  expect rows_of("Bea", screen) == "Bea 0 50.0% → 55.5% starting / 29.2%"
   expect screen.contains("[+1 one] [+4 one]")
 }
 
 test "the right move wins, and opens the next level" {
   screen = screen_after(1, "{down}{right}\r")
-  expect screen.contains("Solved!") and rows_of("Bea", screen) == "Bea 4 29.2% / 29.2% ✓"
+  expect screen.contains("Solved!") and rows_of("Bea", screen) == "Bea 4 29.2% starting / 29.2% ✓"
   expect screen_after(1, "{down}{right}\rn").contains("Level 2")
 }
 
@@ -52,11 +54,47 @@ test "the largest family fits in 80 by 24, drawn as a tree" {
 
 test "any keys can be pressed, on a screen of any size" (choices: List<u8>, columns: u8, rows: u8) {
   var state = App.new(1, 4), session = ui.Session.new((columns, rows % 40))
-  _ = session.render((edit provider) => with ui.View = edit provider { show(edit state) })
+  _ = session.render((edit provider) => with ui.View = edit provider {
+    show(edit state, Live { cpu: 3 })
+  })
+
   for choice in choices.first_items(20) {
     events = session.active_events()
     session.send_event(events[choice % events.size])
-    frame = session.render((edit provider) => with ui.View = edit provider { show(edit state) })
+    frame = session.render((edit provider) => with ui.View = edit provider {
+      show(edit state, Live { cpu: 3 })
+    })
+
     expect frame.columns == columns
   }
+}
+
+// Ada has had these ticks in a second, and so has Bea unless she's gone.
+fn live_with(ada: Size, bea: Size?) -> Live {
+  var live = Live { cpu: 3, pids: Map.of_pairs([(0, 70), (1, 71)]) }
+  for second in 0..=1 {
+    stat = Stat { pid: 70, niceness: 0, ticks: second * ada, start_time: 1, has_exited: false }
+    var found = Map<WorkerId, Stat>()
+    found[0] = stat
+    if bea is some(ticks) { found[1] = Stat { ..stat, pid: 71, ticks: second * ticks } }
+    live.meter.record(1s * second, found)
+  }
+
+  live
+}
+
+test "live shares stand beside the predicted ones" {
+  screen = screen_after(1, "", live_with(26, 24))
+  expect rows_of("Bea", screen) == "Bea 0 50.0% → 55.5% 48.0% / 29.2% pid 71 nice 0"
+  expect screen.contains("processor 3, and get 50% of it")
+}
+
+test "live shares neither win a level nor spoil a win" {
+  expect not screen_after(1, "", live_with(71, 29)).contains("Solved!")
+  screen = screen_after(1, "{down}{right}\r", live_with(100, none))
+  expect screen.contains("Solved!") and screen.contains("pid 71 is gone")
+}
+
+test "trouble is shown" {
+  expect screen_after(1, "", Live { cpu: 3, trouble: "no luck" }).contains("workers: no luck")
 }
