@@ -26,7 +26,12 @@ pub fn parse_stat(line: [u8]) -> Stat? {
 // Returns none if there's no such process.
 pub fn read_stat(pid: Int) -> Stat? {
   path: Path = "/proc/{pid}/stat"
-  line = io.read(path) catch io.Error { reason: :missing, .. } { return none }
+  line = io.read(path) catch e {
+    // If the process goes between the open and the read, Linux reports a different error.
+    if e.reason is :missing or not io.exists(path) { return none }
+    fail e
+  }
+
   parse_stat(line) else fail io.error(path, :invalid)
 }
 

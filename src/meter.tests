@@ -17,6 +17,14 @@ test "only a missing file means that the process is gone" with Fs = FakeDisk.new
   expect read_stat(8) fails io.Error { reason: :invalid, .. }
 }
 
+test "a read may fail because the process has just gone" with Fs, Disk = FakeDisk.new() {
+  Fs.files["/proc/2007/stat"] = copy stat_line.bytes
+  Fs.read.answer_next(:failed(:other))
+  expect read_stat(9) is none
+  Fs.read.answer_next(:failed(:other))
+  expect read_stat(2007) fails io.Error { .. }
+}
+
 // Each worker is given as its niceness and its ticks.
 fn stats(workers: [(Int, Size)]) -> Map<WorkerId, Stat> {
   var found = Map<WorkerId, Stat>()

@@ -81,7 +81,7 @@ fn live_percent(screen: Str, id: Size) -> F64? {
 
 fn proc_file(pid: Int, name: Str) -> Text? {
   io.read_text("/proc/{pid}/{name}") catch e {
-    if e.reason is :missing { return none }
+    if not (io.exists("/proc/{pid}") catch _ { true }) { return none }
     panic("can't read {e}")
   }
 }
