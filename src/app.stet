@@ -4,11 +4,13 @@ import ./family { Family, WorkerId }
 import ./game { Game, Move }
 import ./levels { Level }
 
-// `attempt` counts the games that have been started, on any level.
+// `attempt` counts the games that have been started, on any level. `hints` counts those asked for
+// on this one: the first gives the nicenesses to aim for, and each later one gives a move.
 pub type App {
   pub readonly level: Level,
   pub readonly game: Game,
   pub readonly attempt: Int = 1,
+  pub readonly hints: Size = 0,
   pub readonly card: Size = 0,
   pub readonly worker: WorkerId = 0,
 }
@@ -26,8 +28,15 @@ pub fn App.restart(edit self) {
 
 pub fn App.next_level(edit self) {
   @level = levels.generate(@level.seed, @level.number + 1)
+  @hints = 0
   @restart()
 }
+
+pub fn App.ask_for_hint(edit self) {
+  if @hints <= @level.solution.size { @hints += 1 }
+}
+
+pub fn App.hinted_moves(self) -> [Move] { @level.solution.first_items(max(@hints - 1, 0)) }
 
 // Moves the selection up or down the family tree, and around its ends.
 pub fn App.choose_worker(edit self, step: Int) {

@@ -36,6 +36,7 @@ fn handle_keys(edit state: App) {
   if ui.is_pressed(:left) { state.choose_card(-1) }
   if ui.is_pressed(:right) { state.choose_card(1) }
   if ui.is_pressed(:enter) { state.play() }
+  if state.game.status() is :playing and ui.is_pressed(:char('h')) { state.ask_for_hint() }
   if ui.is_pressed(:char('r')) { state.restart() }
   if state.game.is_won() and ui.is_pressed(:char('n')) { state.next_level() }
   if ui.is_pressed(:char('q')) { ui.quit() }
@@ -43,7 +44,7 @@ fn handle_keys(edit state: App) {
 
 fn key_help(state: App) -> Str {
   match state.game.status() {
-    :playing => "↑↓ worker  ←→ card  Enter play  r restart  q quit"
+    :playing => "↑↓ worker  ←→ card  Enter play  h hint  r restart  q quit"
     :won => "n next level  r replay  q quit"
     :out_of_moves => "r restart  q quit"
   }
@@ -95,6 +96,7 @@ fn hand(state: App) {
 
 fn message(state: App) {
   match state.game.status() {
+    :playing if state.hints > 0 => ui.text(hint(state))
     :playing => ui.text(tip(state.level.number))
     :won => ui.text("Solved! Everyone has their share. How very kind.", style: Style {
       color: :green,
@@ -105,6 +107,18 @@ fn message(state: App) {
       style: Style { color: :red, bold: true },
     )
   }
+}
+
+fn hint(state: App) -> Text {
+  if state.hinted_moves().is_empty() {
+    return "Each worker now shows a niceness to aim for. Press h again to see a move."
+  }
+
+  moves = state.hinted_moves().map(move => {
+    "{card_text(state.game.puzzle.hand[move.card])} on {board.name(move.worker)}"
+  })
+
+  "From the start: {moves.join(", then ")}."
 }
 
 table tip(level_number: Int) -> Str {

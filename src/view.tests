@@ -98,3 +98,19 @@ test "live shares neither win a level nor spoil a win" {
 test "trouble is shown" {
   expect screen_after(1, "", Live { cpu: 3, trouble: "no luck" }).contains("workers: no luck")
 }
+
+test "hints give the nicenesses to aim for, and then the moves" {
+  screen = screen_after(1, "h")
+  expect rows_of("Bea", screen).contains("aim 4") and not screen.contains("From the start")
+  expect screen_after(1, "hhhh").contains("From the start: +4 one on Bea.")
+}
+
+test "hints outlast a restart, but not the level" {
+  expect screen_after(1, "h\rr").contains("aim 4")
+  expect not screen_after(1, "h{down}{right}\rn").contains("aim")
+}
+
+test "the longest hint fits" {
+  screen = screen_after(9, "hhhhhh")
+  expect screen.count("then") == 4 and not screen.contains("…") and screen.contains("q quit")
+}
