@@ -96,6 +96,18 @@ pub fn Crew.measure(edit self, time: Duration) {
   @live.meter.record(time, found)
 }
 
+// The workers have a process group of their own, so suspending the game doesn't stop them.
+pub fn Crew.pause_while(self, work: fn()) {
+  @signal(:stop)
+  work()
+  @signal(:cont)
+}
+
+// This only fails if the workers have been killed, which /proc shows.
+fn Crew.signal(self, kind: unix.SignalKind) {
+  if @running is some(running) { _ = Exec.signal(running.first.child, kind, true) }
+}
+
 // Kills every worker, and waits for them to go.
 pub fn Crew.dismiss(edit self) {
   if @running.take() is some(running) {

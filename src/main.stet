@@ -37,16 +37,19 @@ const time_to_stop = 5s
 // Takes over the terminal, runs the view until it ends, and then puts the terminal back.
 fn run_on_screen(edit state: App) -> ui.Ending {
   var workers = Crew.new()
-  start = Clock.monotonic()
   (ending, received) = terminal.full_screen(time_to_stop, screen => with ScreenIo = screen.io() {
     ui.run_without_undo((edit provider) => with ui.View = edit provider {
       workers.follow(state.attempt, state.game)
       if ui.every("measure", 250ms) {
         workers.listen()
-        workers.measure(Clock.monotonic() - start)
+        workers.measure(ui.elapsed())
       }
 
       view.show(edit state, workers.live)
+      if ui.is_pressed(:char('z'), mods: :ctrl) {
+        workers.pause_while(() => { _ = ScreenIo.suspend() })
+        ui.repaint()
+      }
     })
   })
 

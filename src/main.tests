@@ -65,3 +65,10 @@ test "it won't start if it's too polite itself" {
   expect main() == 1 and Log.lines.any(line => line.contains("was started at 5"))
   expect Exec.calls.is_empty()
 }
+
+test "the workers rest while the game is suspended" {
+  run_as_written()
+  Stdin.after(1s, "\x1a")
+  Stdin.after(2s, "q")
+  expect main() == 0 and Exec.signals.starts_with([:stop, :cont])
+}
