@@ -63,17 +63,20 @@ fn run_on_screen(edit state: App) -> ui.Ending {
 fn main() -> u8 {
   options = cli.read<Options>("after-you") catch e { return cli.report(e) }
   if options.worker is some(id) { return worker.run(id) }
+
+  // An ordinary user can't take politeness back, even to start a level.
   if Process.priority() is :ok(niceness) and niceness > 0 {
-    return io.report(
-      1,
-      "after-you: workers start at niceness 0, but the game was started at {niceness}, and can't take that back",
-    )
+    return io.report(1, "after-you: it was started at {niceness}, but has to start at niceness 0")
   }
 
   var state = App.new(options.seed else u32(Random.below(random_seeds)), options.level)
   ending = run_on_screen(edit state) catch e {
     return io.report(1, "after-you: can't use the terminal: {e}")
   }
+
+  // Nothing is saved, so this is the way back in.
+  number = state.level.number + (if state.game.is_won() { 1 } else { 0 })
+  Console.print("To carry on, pass --seed {state.level.seed} --level {number}")
 
   match ending {
     :quit => 0

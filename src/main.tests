@@ -72,3 +72,16 @@ test "the workers rest while the game is suspended" {
   Stdin.after(2s, "q")
   expect main() == 0 and Exec.signals.starts_with([:stop, :cont])
 }
+
+test "quitting says how to carry on" {
+  run_as_written()
+  (keys, number) = each(("q", 1), ("\x1b[B\x1b[C\rq", 2))
+  Stdin.after(1s, keys)
+  expect main() == 0 and Stdout.out.ends_with("To carry on, pass --seed 1 --level {number}\n")
+}
+
+test "a level or a seed that's out of range is refused" {
+  run_as_written()
+  Env.arguments = [each("--level=0", "--level=4294967296", "--seed=-1")]
+  expect main() == 2 and Exec.calls.is_empty()
+}

@@ -6,11 +6,27 @@ import ./board
 import ./crew { Live }
 import ./family { Card }
 
+const columns_needed = 80
+const rows_around_board = 9
+
 const bold = Style { bold: true }
 const faint = Style { dim: true }
 
 // This runs again after every key or timer, so it changes the state only inside a handler.
 pub fn show(edit state: App, live: Live) {
+  ui.with_size((columns, rows) => {
+    rows_needed = board.height(state) + rows_around_board
+    if columns < columns_needed or rows < rows_needed {
+      ui.text("Please make the terminal at least {columns_needed} by {rows_needed}.", style: bold)
+    }
+
+    page(state, live)
+  })
+
+  handle_keys(edit state)
+}
+
+fn page(state: App, live: Live) {
   ui.column(height: :fill, padding: (1, 0), () => {
     title(state)
     ui.column(gap: 1, padding: (0, 1), () => {
@@ -26,8 +42,6 @@ pub fn show(edit state: App, live: Live) {
     live_summary(live)
     ui.label(key_help(state), style: faint)
   })
-
-  handle_keys(edit state)
 }
 
 fn handle_keys(edit state: App) {

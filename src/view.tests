@@ -114,3 +114,13 @@ test "the longest hint fits" {
   screen = screen_after(9, "hhhhhh")
   expect screen.count("then") == 4 and not screen.contains("…") and screen.contains("q quit")
 }
+
+test "it says so if the terminal is too small" {
+  (size, fits) = each(((80, 24), true), ((79, 24), false), ((80, 23), false))
+  var state = App.new(1, 9), session = ui.Session.new(size)
+  frame = session.render((edit provider) => with ui.View = edit provider {
+    show(edit state, Live { cpu: 3 })
+  })
+
+  expect frame.text().contains("at least 80 by 24") != fits
+}
