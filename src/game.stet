@@ -77,6 +77,8 @@ pub fn Game.is_won(self) -> Bool uses nothing {
 pub fn Game.moves_left(self) -> Size { @puzzle.move_limit - @played.size }
 
 pub fn Game.status(self) -> Status uses nothing {
+  claim (result is :won) == @is_won()
+
   if @is_won() { :won } else if @moves_left() == 0 { :out_of_moves } else { :playing }
 }
 
@@ -85,6 +87,14 @@ pub fn Game.holds(self, card: Size) -> Bool {
 }
 
 pub fn Game.refusal(self, move: Move) -> Refusal? {
+  // Until the game is over, any unplayed card may be played on anyone who's been born.
+  claim (result is none)
+    == (not @is_won()
+      and @played.size < @puzzle.move_limit
+      and move.card < @puzzle.hand.size
+      and move.worker < @family.workers.size
+      and every earlier in @played { earlier.card != move.card })
+
   match @status() {
     :won => :already_won
     :out_of_moves => :out_of_moves
@@ -102,6 +112,9 @@ pub fn Game.play(edit self, move: Move) uses nothing {
   claim @family.workers.size >= before.size
   claim every id, worker in before { @family.workers[id].niceness >= worker.niceness }
 
+  // Nor does anyone move to another branch.
+  claim every id, worker in before { @family.workers[id].ancestors == worker.ancestors }
+
   claim fails == ((old self).refusal(move) is not none)
   claim if fails { identical(self, old self) }
   claim identical(@puzzle, old @puzzle)
@@ -118,6 +131,7 @@ pub fn Game.play(edit self, move: Move) uses nothing {
     if @puzzle.parent_after(@played.size) is some(parent) {
       @family.workers.size == before.size + 1
         and @family.workers[before.size].niceness == @family.workers[parent].niceness
+        and @family.workers[before.size].ancestors == @family.workers[parent].ancestors + [parent]
     } else {
       @family.workers.size == before.size
     }
