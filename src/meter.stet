@@ -4,18 +4,17 @@ import ./family { WorkerId }
 import ./weights { Share, share }
 
 // What /proc/PID/stat says of a process. `ticks` is all the processor time that it has had.
-pub data Stat { pid: Int, niceness: Int, ticks: Size, start_time: Int, has_exited: Bool }
+pub data Stat { niceness: Int, ticks: Size, start_time: Int, has_exited: Bool }
 
 // /proc counts in hundredths of a second, whatever the kernel's own tick is.
 const tick = 10ms
 
 pub fn parse_stat(line: [u8]) -> Stat? {
   // The name in parentheses can hold anything, so the fields are counted from its end.
-  (start, rest) = line.cut_last(')')
+  (_, rest) = line.cut_last(')')
   fields = (try rest).words().list()
   if fields.size < 20 { return none }
   Stat {
-    pid: try start.cut(' ').0.to_int(),
     niceness: try fields[16].to_int(),
     ticks: try Size.of(try (try fields[11].to_int()).checked_add(try fields[12].to_int())),
     start_time: try fields[19].to_int(),

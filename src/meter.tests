@@ -5,7 +5,7 @@ const stat_line =
 
 test "a stat line is read, whatever the process is named" {
   expect parse_stat(stat_line)
-    == Stat { pid: 2007, niceness: 5, ticks: 257, start_time: 36663, has_exited: false }
+    == Stat { niceness: 5, ticks: 257, start_time: 36663, has_exited: false }
   expect parse_stat(stat_line.replace(" R ", " Z "))?.has_exited == true
   expect parse_stat(each("", "2007 (a) R 1 2 3", stat_line.replace("250", "-9"))) is none
 }
@@ -29,7 +29,7 @@ test "a read may fail because the process has just gone" with Fs, Disk = FakeDis
 fn stats(workers: [(Int, Size)]) -> Map<WorkerId, Stat> {
   var found = Map<WorkerId, Stat>()
   for id, (niceness, ticks) in workers {
-    found[id] = Stat { pid: 70 + id, niceness, ticks, start_time: 1, has_exited: false }
+    found[id] = Stat { niceness, ticks, start_time: 1, has_exited: false }
   }
 
   found

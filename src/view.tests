@@ -73,10 +73,10 @@ test "any keys can be pressed, on a screen of any size" (choices: List<u8>, colu
 fn live_with(ada: Size, bea: Size?) -> Live {
   var live = Live { cpu: 3, pids: Map.of_pairs([(0, 70), (1, 71)]) }
   for second in 0..=1 {
-    stat = Stat { pid: 70, niceness: 0, ticks: second * ada, start_time: 1, has_exited: false }
+    stat = Stat { niceness: 0, ticks: second * ada, start_time: 1, has_exited: false }
     var found = Map<WorkerId, Stat>()
     found[0] = stat
-    if bea is some(ticks) { found[1] = Stat { ..stat, pid: 71, ticks: second * ticks } }
+    if bea is some(ticks) { found[1] = Stat { ..stat, ticks: second * ticks } }
     live.meter.record(1s * second, found)
   }
 
