@@ -16,3 +16,18 @@
 4. Whether I win depends only on my moves and the weight table, never on what else the machine does.
 5. Restarting replaces all the workers, and none outlives the game, however it ends.
 6. The live bars show what real processes get, and those all compete for one processor.
+
+## Other rules
+- Every worker who's there at the start of a level has niceness 0.
+- A level can't be won until all of its children are born. Until then, predicted shares are those of
+  the living workers, while targets are for the whole family.
+- A level ends as soon as it's won, even with moves left. The known solution may not be the only one,
+  or the shortest.
+- Levels grow until the ninth, which has 7 workers and 5 moves, and then go on at that size.
+- Hints cost nothing. They outlast a restart, and always describe the solution from the first move.
+- A live share is a worker's part of what the whole family got, over at most the last 4 seconds.
+  Measuring starts afresh when a niceness changes, or a worker comes or goes.
+- The workers run on the last processor that the game is allowed to use.
+- If someone else kills a worker, its branch goes with it and is shown as gone. If someone else raises
+  its niceness, the game doesn't lower it again. Neither affects winning, and a restart mends both.
+- Nothing is saved.
