@@ -1,6 +1,5 @@
 // Plays the built program, PROGRAM, on a terminal of its own, and checks its real processes.
 import exec
-import io
 import net
 import tasks
 import unix { Process, ProcessControl }
@@ -8,13 +7,9 @@ import extra/tui
 import /src/app { App }
 import /src/board
 import /src/family { Family }
-
-// This is generous, because polite workers are slow on a busy machine.
-const patience = 60s
+import ./machine { eventually, is_running, patience, proc_file, program, stat_field }
 
 type Player { game: exec.Child, terminal: net.ConnId, pane: tui.Pane }
-
-fn program() -> Setting { Env.get("PROGRAM") else panic("PROGRAM isn't set") }
 
 // Starts the largest kind of level.
 fn Player.start() -> Player {
@@ -77,28 +72,6 @@ fn pids_on(screen: Str) -> List<Int> {
 fn live_percent(screen: Str, id: Size) -> F64? {
   line = try screen.lines().first_where(each => each.words().has(board.name(id)))
   (try (try (try line.words().last()).strip_suffix("%")).to_float())
-}
-
-fn proc_file(pid: Int, name: Str) -> Text? {
-  io.read_text("/proc/{pid}/{name}") catch e {
-    if not (io.exists("/proc/{pid}") catch _ { true }) { return none }
-    panic("can't read {e}")
-  }
-}
-
-// Fields are numbered as in `man proc`.
-fn stat_field(pid: Int, number: Int) -> Text? {
-  copy (try proc_file(pid, "stat")).words().get(number - 1)
-}
-
-fn is_running(pid: Int) -> Bool { stat_field(pid, 3) is some(state) and state != "Z" }
-
-fn eventually(what: Str, holds: fn() -> Bool) {
-  deadline = Clock.monotonic() + patience
-  while not holds() {
-    if Clock.monotonic() > deadline { panic("it never became true that {what}") }
-    _ = tasks.sleep(20ms)
-  }
 }
 
 fn check_processes(pids: [Int], expected: Family, cpu: Int) {
@@ -181,8 +154,7 @@ fn nobody_outlives(ending: Ending) {
 
 fn main() {
   if Process.priority() is :ok(niceness) and niceness > 0 {
-    skip_file = Env.get("SKIP_FILE") else panic("SKIP_FILE isn't set")
-    return io.save("{skip_file}", "the game can't be played at niceness {niceness}")
+    return machine.skip("the game can't be played at niceness {niceness}")
   }
 
   wins_under_outside_load()
