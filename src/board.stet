@@ -29,17 +29,40 @@ const live_color: Color = :numbered(75)
 // Every bar is drawn to one scale, on which `full_share` fills `width` cells.
 data Scale { width: Size, full_share: Size }
 
+// Ends the scale at the first multiple of 10% that has room for all of these shares.
+fn Scale.fitting(amounts: [Share], columns: Size) -> Scale {
+  claim every amount in amounts { amount <= result.full_share }
+  claim any amount in amounts { amount > result.full_share - 100 }
+
+  largest = amounts.max() else panic("a family is never empty")
+  Scale {
+    width: max(columns - predicted_column - predicted_text_width - live_text_width, 0) / 2,
+    full_share: largest.round_up(100),
+  }
+}
+
+// The length of a bar. The scale doesn't follow the live shares, or it would jitter, so one of them
+// may be cut off at its end.
+fn Scale.half_cells(self, amount: Share) -> Size {
+  // The length is in proportion to the share, rounded up.
+  claim if amount <= @full_share {
+    (result - 1) * @full_share < 2 * @width * amount <= result * @full_share
+  } else {
+    result == 2 * @width
+  }
+
+  // A bar never runs into the text after it, and a share never looks like nothing.
+  claim result <= 2 * @width
+  claim if amount > 0 and @width > 0 { result > 0 }
+
+  (2 * @width * min(amount, @full_share)).ceil_div(@full_share)
+}
+
 fn Scale.live_column(self) -> Int { predicted_column + @width + predicted_text_width }
 
 pub fn draw(edit frame: Frame, state: App, live: Live) {
   everyone = state.level.solved_family()
-  shares = state.game.family.shares()
-  largest = (shares + state.game.puzzle.targets).max() else panic("a family is never empty")
-  scale = Scale {
-    width: max(frame.columns - predicted_column - predicted_text_width - live_text_width, 0) / 2,
-    full_share: largest.round_up(100),
-  }
-
+  scale = Scale.fitting(state.game.family.shares() + state.game.puzzle.targets, frame.columns)
   preview = state.preview()
 
   frame.put(2, 0, "Worker", faint)
@@ -156,9 +179,7 @@ fn draw_bar(
   half: Half,
   color: Color,
 ) {
-  // The scale doesn't follow the live shares, or it would jitter, so one of them may run off its
-  // end.
-  half_cells = (2 * scale.width * min(amount, scale.full_share)).ceil_div(scale.full_share)
+  half_cells = scale.half_cells(amount)
   bar = half.cell.repeat(half_cells / 2) + half.half_cell.repeat(half_cells % 2)
   frame.put(column, row, bar, Style { color })
   frame.put(column + scale.width + 1, row, percent(amount).pad_start(6), Style { color })
