@@ -4,7 +4,7 @@ import exec
 import unix { Process }
 import /src/orders { Order }
 import /src/weights { max_niceness, weight }
-import ./machine { eventually, proc_file, program, stat_field }
+import ./machine { eventually, is_running, proc_file, program, stat_field }
 
 // Returns none on a kernel that doesn't show its weights.
 fn kernel_weight(pid: Int) -> Int? {
@@ -32,4 +32,9 @@ fn main() {
       stat_field(pid, 19) == "{niceness}" and kernel_weight(pid) == weight(niceness) * unit
     })
   }
+
+  // This is all that would end a worker if the game died without anything killing the family.
+  Net.close(input)
+  eventually("the worker has ended with its input", () => not is_running(pid))
+  if exec.wait_for_end(worker) is not :exited(0) { panic("it didn't end cleanly") }
 }
