@@ -20,6 +20,15 @@ pub data Card { reach: Reach, steps: Steps }
 pub type Family { pub readonly workers: List<Worker> }
   claim @workers.size > 0
 
+  // It's a tree. Everyone but the first has an older parent, and that parent's ancestors.
+  claim every id, worker in @workers {
+    if worker.ancestors.last() is some(parent) {
+      parent < id and worker.ancestors == @workers[parent].ancestors + [parent]
+    } else {
+      id == 0
+    }
+  }
+
 pub fn Family.new() -> Family { Family { workers: [Worker { ancestors: [], niceness: 0 }] } }
 
 pub fn Family.size(self) -> Size { @workers.size }
@@ -64,6 +73,16 @@ pub spec fn niceness_after(card: Card, chosen: Int, id: Int, worker: Worker) -> 
   }
 
   if is_reached { min(worker.niceness + card.steps, 19) } else { worker.niceness }
+}
+
+// So a branch card reaches the chosen worker, the children of whoever it reaches, and nobody else.
+pub proof fn a_branch_follows_parents(family: Family, chosen: WorkerId, id: WorkerId) {
+  require id < family.workers.size
+
+  spec ancestors = family.workers[id].ancestors
+  claim ancestors.has(chosen)
+    == (ancestors.last() is some(parent)
+      and (parent == chosen or family.workers[parent].ancestors.has(chosen)))
 }
 
 // The share that the weight table predicts for each worker.
