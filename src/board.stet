@@ -4,10 +4,10 @@ import extra/tui { Color, Frame, Style }
 import ./app { App }
 import ./crew { Live }
 import ./family { Family, WorkerId }
-import ./game { is_on_target }
+import ./game { is_on_target, max_workers }
 import ./weights { Share, percent }
 
-const names: List<Text> = ["Ada", "Bea", "Cy", "Dot", "Eli", "Flo", "Gus"]
+const names: [Str; max_workers] = ["Ada", "Bea", "Cy", "Dot", "Eli", "Flo", "Gus"]
 
 pub fn name(id: WorkerId) -> Str { names[id] }
 

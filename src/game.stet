@@ -7,10 +7,12 @@ import ./weights { Share, share, weight }
 // geometric, so the same gaps in niceness give slightly different shares at different heights.
 const margin = 5
 
-// `parent` has a child as soon as `after_move` moves have been made. No two births share a move.
+// The board has names for this many, and room for them on 24 rows.
+pub const max_workers = 7
+
+// `parent` has a child as soon as `after_move` moves have been made.
 pub data Birth { after_move: Size, parent: WorkerId }
 
-// `targets` has a share for each worker, including those who have yet to be born.
 pub data Puzzle {
   founders: Family,
   births: List<Birth>,
@@ -18,6 +20,18 @@ pub data Puzzle {
   move_limit: Size,
   targets: List<Share>,
 }
+  // There's one target for each worker, including those who have yet to be born.
+  where targets.size == founders.workers.size + births.size and targets.size <= max_workers,
+    // The founders' real processes all start at 0.
+    founders.workers.all(worker => worker.niceness == 0),
+    // Each birth follows a move that can be made, and its parent is alive by then.
+    every i, birth in births {
+      1 <= birth.after_move <= move_limit and birth.parent < founders.workers.size + i
+    },
+    // Births are in order, and no two share a move.
+    every i, birth in births {
+      every j in 0..i { births[j].after_move < birth.after_move }
+    }
 
 pub fn Puzzle.parent_after(self, moves: Size) -> WorkerId? {
   claim (result is none) == @births.all(birth => birth.after_move != moves)
@@ -48,6 +62,12 @@ pub type Game {
   // No card is played twice.
   claim every i, move in @played {
     every j in 0..i { @played[j].card != move.card }
+  }
+
+  // The family is the founders, and just those children whose moves have been made.
+  claim @puzzle.founders.workers.size <= @family.workers.size <= @puzzle.targets.size
+  claim every i, birth in @puzzle.births {
+    (@puzzle.founders.workers.size + i < @family.workers.size) == (birth.after_move <= @played.size)
   }
 
 pub fn Game.new(take puzzle: Puzzle) -> Game {
@@ -115,6 +135,7 @@ pub fn Game.play(edit self, move: Move) uses nothing {
   // Nor does anyone move to another branch.
   claim every id, worker in before { @family.workers[id].ancestors == worker.ancestors }
 
+  claim never panics
   claim fails == ((old self).refusal(move) is not none)
   claim if fails { identical(self, old self) }
   claim identical(@puzzle, old @puzzle)
@@ -145,6 +166,7 @@ pub fn Game.play(edit self, move: Move) uses nothing {
 
 // Whether these moves are all allowed, and win.
 pub fn Puzzle.is_solved_by(self, moves: [Move]) -> Bool {
+  claim never panics
   claim if result { moves.size <= @move_limit }
 
   var game = Game.new(self)

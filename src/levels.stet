@@ -1,7 +1,7 @@
 // Makes levels. A solution is drawn first, and the shares that it leads to become the targets.
 import random { Rng }
 import ./family { Card, Family, Reach, Steps }
-import ./game { Birth, Game, Move, Puzzle }
+import ./game { Birth, Game, Move, Puzzle, max_workers }
 
 pub type Level {
   pub readonly seed: u32,
@@ -13,6 +13,7 @@ pub type Level {
 
 // `singles` and `branches` count the cards of each kind. There may be more cards than moves.
 data Recipe { founders: Size, births: Size, singles: Size, branches: Size, moves: Size }
+  where founders >= 1 and founders + births <= max_workers and births < moves
 
 // Each of the first levels brings in one idea.
 table recipe(number: Int) -> Recipe {
@@ -48,8 +49,16 @@ pub fn generate(seed: u32, number: Int) -> Level {
 
 // Plays random moves on a random family. Returns none if that turns out dull along the way.
 fn draft(plan: Recipe, edit rng: Rng) -> (Puzzle, List<Move>)? {
+  // So every draft meets the rules of a Puzzle, whatever the random numbers are.
+  claim never panics
+
   var founders = Family.new()
-  for size in 1..plan.founders { founders.add_child(rng.below(size)) }
+  for size in 1..plan.founders {
+    invariant founders.workers.size == size
+    invariant founders.workers.all(worker => worker.niceness == 0)
+
+    founders.add_child(rng.below(size))
+  }
 
   hand = deal(:one, plan.singles, edit rng) + deal(:branch, plan.branches, edit rng)
   var to_play = List.filled_by(hand.size, card => Size(card))
@@ -59,7 +68,18 @@ fn draft(plan: Recipe, edit rng: Rng) -> (Puzzle, List<Move>)? {
   // No birth follows the last move, since the player could do nothing about it.
   birth_moves = rng.sample(List.filled_by(plan.moves - 1, i => i + 1), plan.births)
   var workers = copy founders, births = List<Birth>(), solution = List<Move>()
-  for card in to_play {
+  for turn, card in to_play {
+    invariant solution.size == turn
+    invariant workers.workers.size == founders.workers.size + births.size
+    invariant births.size <= birth_moves.count(move => move <= turn)
+    invariant every i, birth in births {
+      1 <= birth.after_move <= turn and birth.parent < founders.workers.size + i
+    }
+
+    invariant every i, birth in births {
+      every j in 0..i { births[j].after_move < birth.after_move }
+    }
+
     worker = rng.below(workers.size())
     if hand[card].reach is :branch and not workers.has_children(worker) { return none }
     workers.make_polite(hand[card], worker)
