@@ -1,6 +1,7 @@
 // The rules of play. Nothing here can see a process or a clock, so outside load can't change who
 // wins.
 import ./family { Card, Family, WorkerId, niceness_after }
+import ./rulebook
 import ./weights { Share, share, weight }
 
 // How far a share may be from its target: half a percentage point. Linux's weights aren't exactly
@@ -70,11 +71,28 @@ pub type Game {
     (@puzzle.founders.workers.size + i < @family.workers.size) == (birth.after_move <= @played.size)
   }
 
+  // It's the family that the rulebook gives for these moves, so nothing else has a say in it.
+  claim every id, worker in @family.workers {
+    worker.niceness == rulebook.niceness(@puzzle, @played, id)
+  }
+  claim every id, worker in @family.workers {
+    every elder: WorkerId {
+      worker.ancestors.has(elder) == rulebook.descends_from(@puzzle, id, elder)
+    }
+  }
+
 pub fn Game.new(take puzzle: Puzzle) -> Game {
+  claim identical(result.puzzle, puzzle) and result.played.is_empty()
+
   Game { family: puzzle.founders, puzzle, played: [] }
 }
 
 pub fn is_on_target(amount: Share, target: Share) -> Bool { (amount - target).abs() <= margin }
+
+proof fn margin_without_division(part: Size, total: Size, target: Share) {
+  require part <= total and 0 < total < 1 << 50
+  claim is_on_target(share(part, total), target) == rulebook.is_near(part, total, target)
+}
 
 pub fn Game.is_won(self) -> Bool uses nothing {
   spec workers = @family.workers
@@ -86,7 +104,18 @@ pub fn Game.is_won(self) -> Bool uses nothing {
       -5 <= share(weight(worker.niceness), total) - @puzzle.targets[id] <= 5
     })
 
+  claim result == rulebook.is_won_after(@puzzle, @played)
+
   if @family.size() != @puzzle.targets.size { return false }
+  spec weights = rulebook.weights_after(@puzzle, @played)
+  prove weights == workers.map(worker => worker.niceness).map(niceness => weight(niceness))
+  prove weights.sum() == total
+  prove every id, target in @puzzle.targets {
+    is_on_target(share(weights[id], total), target) == rulebook.is_near(weights[id], total, target)
+  } by {
+    margin_without_division(weights[id], total, target)
+  }
+
   for id, amount in @family.shares() {
     if not is_on_target(amount, @puzzle.targets[id]) { return false }
   }
@@ -115,6 +144,8 @@ pub fn Game.refusal(self, move: Move) -> Refusal? {
       and move.worker < @family.workers.size
       and every earlier in @played { earlier.card != move.card })
 
+  claim (result is none) == rulebook.is_allowed(@puzzle, @played, move)
+
   match @status() {
     :won => :already_won
     :out_of_moves => :out_of_moves
@@ -137,6 +168,7 @@ pub fn Game.play(edit self, move: Move) uses nothing {
 
   claim never panics
   claim fails == ((old self).refusal(move) is not none)
+  claim succeeds == rulebook.is_allowed(@puzzle, old @played, move)
   claim if fails { identical(self, old self) }
   claim identical(@puzzle, old @puzzle)
   claim if succeeds { @played == old @played + [move] }
@@ -167,10 +199,14 @@ pub fn Game.play(edit self, move: Move) uses nothing {
 // Whether these moves are all allowed, and win.
 pub fn Puzzle.is_solved_by(self, moves: [Move]) -> Bool {
   claim never panics
+  claim result == rulebook.solves(self, moves)
   claim if result { moves.size <= @move_limit }
 
   var game = Game.new(self)
-  for move in moves {
+  for turn, move in moves {
+    invariant identical(game.puzzle, self) and game.played == moves[..turn]
+    invariant every done in 0..turn { rulebook.is_allowed(self, moves[..done], moves[done]) }
+
     game.play(move) catch _ { return false }
   }
 

@@ -44,3 +44,14 @@ test "the check of a solution rejects one that's short, wrong or over the limit"
   expect not samples.puzzle().is_solved_by(samples.solution().reversed())
   expect not Puzzle { ..samples.puzzle(), move_limit: 1 }.is_solved_by(samples.solution())
 }
+
+test "it also rejects a solution with a refused move before, among or after the winning ones" {
+  (at, refused) = each(
+    (0, Move { card: 2, worker: 2 }),
+    (1, Move { card: 1, worker: 0 }),
+    (2, Move { card: 2, worker: 0 }),
+  )
+  var moves = samples.solution()
+  moves.insert(at, refused)
+  expect not Puzzle { ..samples.puzzle(), move_limit: 3 }.is_solved_by(moves)
+}

@@ -2,6 +2,7 @@
 import random { Rng }
 import ./family { Card, Family, Reach, Steps }
 import ./game { Birth, Game, Move, Puzzle, max_workers }
+import ./rulebook
 
 pub type Level {
   pub readonly seed: u32,
@@ -10,6 +11,7 @@ pub type Level {
   pub readonly solution: List<Move>,
 }
   claim @puzzle.is_solved_by(@solution)
+  claim rulebook.solves(@puzzle, @solution) and @solution.size <= @puzzle.move_limit
 
 // `singles` and `branches` count the cards of each kind. There may be more cards than moves.
 data Recipe { founders: Size, births: Size, singles: Size, branches: Size, moves: Size }

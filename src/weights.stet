@@ -27,6 +27,9 @@ pub fn share(part: Size, total: Size) -> Share {
   require part <= total and 0 < total < 1 << 50
   claim 2 * (result * total - whole * part).abs() <= total
 
+  // A tie is rounded up.
+  claim (2 * result - 1) * total <= 2000 * part < (2 * result + 1) * total
+
   (part * whole + total / 2) / total
 }
 
