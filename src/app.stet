@@ -14,6 +14,8 @@ pub type App {
   pub readonly card: Size = 0,
   pub readonly worker: WorkerId = 0,
 }
+  // The puzzle in play is the one that the level's solution solves.
+  claim identical(@game.puzzle, @level.puzzle)
 
 pub fn App.new(seed: u32, number: Int) -> App {
   level = levels.generate(seed, number)
@@ -21,15 +23,20 @@ pub fn App.new(seed: u32, number: Int) -> App {
 }
 
 pub fn App.restart(edit self) {
+  // It's the same level with nothing played, and a new attempt, which is what replaces the workers.
+  claim identical(@level, old @level) and @hints == old @hints
+  claim @game.played.is_empty() and @attempt > old @attempt
+
   @game = Game.new(copy @level.puzzle)
   (@card, @worker) = (0, 0)
   @attempt += 1
 }
 
 pub fn App.next_level(edit self) {
-  @level = levels.generate(@level.seed, @level.number + 1)
-  @hints = 0
-  @restart()
+  claim @level.seed == old @level.seed and @level.number == old @level.number + 1 and @hints == 0
+  claim @game.played.is_empty() and @attempt > old @attempt
+
+  self = App { ..App.new(@level.seed, @level.number + 1), attempt: @attempt + 1 }
 }
 
 pub fn App.ask_for_hint(edit self) {

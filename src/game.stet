@@ -23,6 +23,8 @@ pub data Puzzle {
 }
   // There's one target for each worker, including those who have yet to be born.
   where targets.size == founders.workers.size + births.size and targets.size <= max_workers,
+    // The cards don't run out before the moves do.
+    move_limit <= hand.size,
     // The founders' real processes all start at 0.
     founders.workers.all(worker => worker.niceness == 0),
     // Each birth follows a move that can be made, and its parent is alive by then.

@@ -15,7 +15,8 @@ pub type Level {
 
 // `singles` and `branches` count the cards of each kind. There may be more cards than moves.
 data Recipe { founders: Size, births: Size, singles: Size, branches: Size, moves: Size }
-  where founders >= 1 and founders + births <= max_workers and births < moves
+  where founders >= 1 and founders + births <= max_workers and births < moves,
+    singles <= card_steps.size and branches <= card_steps.size and moves <= singles + branches
 
 // Each of the first levels brings in one idea.
 table recipe(number: Int) -> Recipe {
@@ -36,8 +37,10 @@ const card_steps: List<Steps> = [1, 2, 3, 4]
 const smallest_target = 40
 
 // The same seed and number always give the same level.
-pub fn generate(seed: u32, number: Int) -> Level {
+pub fn generate(seed: u32, number: Int) -> Level uses nothing {
   require number >= 1
+  claim result.seed == seed and result.number == number
+  claim never panics
 
   var rng = random.stream(seed, number)
   loop {
@@ -103,6 +106,8 @@ fn deal(reach: Reach, count: Size, edit rng: Rng) -> List<Card> {
 }
 
 fn is_interesting(puzzle: Puzzle, solution: [Move]) -> Bool {
+  proved require rulebook.solves(puzzle, solution)
+
   order_matters = not puzzle.is_solved_by(solution.reversed())
 
   // If everyone became more polite, some of the moves would only cancel others.
@@ -114,8 +119,19 @@ fn is_interesting(puzzle: Puzzle, solution: [Move]) -> Bool {
 }
 
 fn family_after(puzzle: Puzzle, solution: [Move]) -> Family {
+  proved require rulebook.solves(puzzle, solution)
+  claim never panics
+
+  // Everyone is there, with the niceness that the solution gives them. Hints show these.
+  claim result.workers.size == puzzle.targets.size
+  claim every id, worker in result.workers {
+    worker.niceness == rulebook.niceness(puzzle, solution, id)
+  }
+
   var game = Game.new(puzzle)
-  for move in solution {
+  for turn, move in solution {
+    invariant identical(game.puzzle, puzzle) and game.played == solution[..turn]
+
     game.play(move) catch refusal { panic("{refusal.message}") }
   }
 
