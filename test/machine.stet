@@ -13,7 +13,7 @@ pub fn skip(reason: Str) {
 }
 
 pub fn proc_file(pid: Int, name: Str) -> Text? {
-  io.read_text("/proc/{pid}/{name}") catch e {
+  io.read("/proc/{pid}/{name}").utf8_lossy() catch e {
     if e.reason is :missing or not (io.exists("/proc/{pid}") catch _ { true }) { return none }
     panic("can't read {e}")
   }
@@ -21,7 +21,9 @@ pub fn proc_file(pid: Int, name: Str) -> Text? {
 
 // Fields are numbered as in `man proc`.
 pub fn stat_field(pid: Int, number: Int) -> Text? {
-  copy (try proc_file(pid, "stat")).words().get(number - 1)
+  stat = try proc_file(pid, "stat")
+  (_, after_name) = stat.cut_last(')')
+  copy (try after_name).words().get(number - 3)
 }
 
 pub fn is_running(pid: Int) -> Bool { stat_field(pid, 3) is some(state) and state != "Z" }
@@ -32,4 +34,19 @@ pub fn eventually(what: Str, holds: fn() -> Bool) {
     if Clock.monotonic() > deadline { panic("it never became true that {what}") }
     _ = tasks.sleep(20ms)
   }
+}
+
+// Every running worker below this process, whether or not the game shows it, in order of pid.
+pub fn workers_below(ancestor: Int) -> List<Int> {
+  pids = io.list_names("/proc").filter_map(name => name.to_int())
+  pids.filter(pid => is_below(pid, ancestor) and is_worker(pid)).sorted()
+}
+
+fn is_below(pid: Int, ancestor: Int) -> Bool {
+  parent = stat_field(pid, 4)?.to_int() else return false
+  parent == ancestor or is_below(parent, ancestor)
+}
+
+fn is_worker(pid: Int) -> Bool {
+  proc_file(pid, "cmdline") is some(words) and words.starts_with("after-you\0--worker\0")
 }

@@ -7,9 +7,10 @@ import extra/tui
 import /src/app { App }
 import /src/board
 import /src/family { Family }
-import ./machine { eventually, is_running, patience, proc_file, program, stat_field }
+import ./machine { eventually, is_running, patience, proc_file, program, stat_field, workers_below }
 
-type Player { game: exec.Child, terminal: net.ConnId, pane: tui.Pane }
+// `state` follows the keys that are typed, and so says what the real processes should be.
+type Player { game: exec.Child, terminal: net.ConnId, pane: tui.Pane, state: App }
 
 // Starts the largest kind of level.
 fn Player.start() -> Player {
@@ -24,8 +25,8 @@ fn Player.start() -> Player {
   :started(game) =
     exec.start("{program()} --seed 1 --level 9", options) else panic("it didn't start")
   terminal = Exec.stream(game, :input) else panic("it has no terminal")
-  var player = Player { game, terminal, pane: tui.Pane.new(80, 24, 0) }
-  player.wait_for("five workers", screen => pids_on(screen).size == 5)
+  var player = Player { game, terminal, pane: tui.Pane.new(80, 24, 0), state: App.new(1, 9) }
+  player.check_family()
   player
 }
 
@@ -33,32 +34,59 @@ fn Player.screen(self) -> Text { @pane.frame(0).text() }
 
 fn Player.wait_for(edit self, what: Str, is_shown: fn(Str) -> Bool) {
   deadline = Clock.monotonic() + patience
-  while not is_shown(@screen()) {
+
+  // A frame that's half drawn would have only some of the pids.
+  while @pane.is_updating() or not is_shown(@screen()) {
     if Clock.monotonic() > deadline { panic("it didn't show {what}, but {@screen()}") }
     output = tasks.limit_waits(100ms, () => @terminal.next()) catch _ { none }
     if output is some(bytes) { _ = @pane.push(bytes) }
   }
 }
 
-// Types the level's known solution.
+fn Player.pids(self) -> List<Int> { pids_on(@screen()) }
+
+// Checks that the real workers are the game's family, and that there are no others.
+fn Player.check_family(edit self) {
+  size = @state.game.family.size()
+  @wait_for("{size} workers", screen => pids_on(screen).size == size)
+  check_processes(@pids(), @state.game.family)
+  found = workers_below(Exec.pid(@game))
+  if found != @pids().sorted() { panic("it shows the workers {@pids()}, but has {found}") }
+}
+
+// Types the level's known solution, and checks the processes after each move.
 fn Player.solve(edit self) {
-  var state = App.new(1, 9)
-  for move in copy state.level.solution {
-    while state.worker != move.worker {
-      state.choose_worker(1)
+  for move in copy @state.level.solution {
+    while @state.worker != move.worker {
+      @state.choose_worker(1)
       @terminal.add("\x1b[B")
     }
 
-    while state.card != move.card {
-      state.choose_card(1)
+    while @state.card != move.card {
+      @state.choose_card(1)
       @terminal.add("\x1b[C")
     }
 
-    state.play()
+    before = @pids()
+    @state.play()
     @terminal.add("\r")
+    @check_family()
+    if not before.all(pid => @pids().has(pid)) { panic("a move replaced a worker") }
   }
 
-  @wait_for("a win", screen => screen.contains("Solved!") and pids_on(screen).size == 7)
+  @wait_for("a win", screen => screen.contains("Solved!"))
+}
+
+// Types keys that should replace every worker, with the family that `state` now has.
+fn Player.replace_family(edit self, keys: Str) {
+  old_pids = @pids()
+  @terminal.add(keys)
+  @wait_for("new workers", screen => {
+    not pids_on(screen).is_empty() and not pids_on(screen).any(pid => old_pids.has(pid))
+  })
+
+  if old_pids.any(pid => is_running(pid)) { panic("an old worker is still running") }
+  @check_family()
 }
 
 // The pids of running workers, from top to bottom.
@@ -74,7 +102,9 @@ fn live_percent(screen: Str, id: Size) -> F64? {
   (try (try (try line.words().last()).strip_suffix("%")).to_float())
 }
 
-fn check_processes(pids: [Int], expected: Family, cpu: Int) {
+fn last_cpu() -> Int { Process.cpus().last() else panic("there's no processor") }
+
+fn check_processes(pids: [Int], expected: Family) {
   order = expected.in_tree_order()
   for row, id in order {
     pid = pids[row]
@@ -86,20 +116,20 @@ fn check_processes(pids: [Int], expected: Family, cpu: Int) {
     }
 
     status = proc_file(pid, "status") else panic("worker {id} is gone")
-    if not status.contains("Cpus_allowed_list:\t{cpu}\n") { panic("worker {id} isn't pinned") }
+    if not status.contains("Cpus_allowed_list:\t{last_cpu()}\n") {
+      panic("worker {id} isn't pinned")
+    }
   }
 }
 
 fn wins_under_outside_load() {
-  cpu = Process.cpus().last() else panic("there's no processor")
-  busy = exec.Start { input: :pipe, cpus: [cpu], input_permit: exec.any_input() }
+  busy = exec.Start { input: :pipe, cpus: [last_cpu()], input_permit: exec.any_input() }
   :started(outsider) =
     exec.start("{program()} --worker 0", busy) else panic("the load didn't start")
 
   var player = Player.start()
   player.solve()
   level = App.new(1, 9).level
-  check_processes(pids_on(player.screen()), level.solved_family(), cpu)
   player.wait_for("live shares near the targets", screen => {
     level.solved_family().in_tree_order().all(id => {
       live_percent(screen, id) is some(live)
@@ -110,10 +140,26 @@ fn wins_under_outside_load() {
   _ = exec.stop(outsider, :kill, 1s)
 }
 
-fn restarting_replaces_everyone() {
+fn a_living_family_is_replaced() {
   var player = Player.start()
   player.solve()
-  old_pids = pids_on(player.screen())
+  player.state.restart()
+  player.replace_family("r")
+
+  // This time nothing has been played, so the old workers would have done.
+  player.replace_family("r")
+
+  player.solve()
+  player.state.next_level()
+  player.replace_family("n")
+  player.wait_for("the next level", screen => screen.contains("Level 10"))
+  player.solve()
+}
+
+fn restarting_mends_a_broken_family() {
+  var player = Player.start()
+  player.solve()
+  old_pids = player.pids()
 
   // Someone else kills Bea, whose whole branch goes with her.
   _ = ProcessControl.signal(old_pids[1], :kill)
@@ -122,14 +168,9 @@ fn restarting_replaces_everyone() {
     screen => screen.count("is gone") == 5 and screen.contains("Solved!"),
   )
 
-  player.terminal.add("r")
-  player.wait_for(
-    "new workers",
-    screen => pids_on(screen).size == 5 and not pids_on(screen).any(pid => old_pids.has(pid)),
-  )
+  player.state.restart()
+  player.replace_family("r")
   if old_pids.any(pid => is_running(pid)) { panic("an old worker is still running") }
-  cpu = Process.cpus().last() else panic("there's no processor")
-  check_processes(pids_on(player.screen()), App.new(1, 9).game.family, cpu)
 }
 
 type Ending = quit | ctrl_c | terminated | killed | hung_up
@@ -137,7 +178,7 @@ type Ending = quit | ctrl_c | terminated | killed | hung_up
 fn nobody_outlives(ending: Ending) {
   var player = Player.start()
   player.solve()
-  pids = pids_on(player.screen())
+  pids = player.pids()
   match ending {
     :quit => player.terminal.add("q")
     :ctrl_c => player.terminal.add("\x03")
@@ -158,6 +199,7 @@ fn main() {
   }
 
   wins_under_outside_load()
-  restarting_replaces_everyone()
+  a_living_family_is_replaced()
+  restarting_mends_a_broken_family()
   for ending in Ending.all { nobody_outlives(ending) }
 }
