@@ -26,6 +26,11 @@ pub fn stat_field(pid: Int, number: Int) -> Text? {
   copy (try after_name).words().get(number - 3)
 }
 
+// All the processor time that a process has had.
+pub fn ticks(pid: Int) -> Int {
+  [14, 15].sum(field => stat_field(pid, field)?.to_int() else panic("{pid} is gone"))
+}
+
 pub fn is_running(pid: Int) -> Bool { stat_field(pid, 3) is some(state) and state != "Z" }
 
 pub fn eventually(what: Str, holds: fn() -> Bool) {

@@ -7,25 +7,36 @@ import extra/tui
 import /src/app { App }
 import /src/board
 import /src/family { Family }
-import ./machine { eventually, is_running, patience, proc_file, program, stat_field, workers_below }
+import ./machine {
+  eventually, is_running, patience, proc_file, program, stat_field, ticks, workers_below,
+}
 
-// `state` follows the keys that are typed, and so says what the real processes should be.
-type Player { game: exec.Child, terminal: net.ConnId, pane: tui.Pane, state: App }
+// `child` is the game, or the shell that runs it. `state` follows the keys that are typed, and so
+// says what the real processes should be.
+type Player { child: exec.Child, terminal: net.ConnId, pane: tui.Pane, state: App }
 
 // Starts the largest kind of level.
-fn Player.start() -> Player {
+fn Player.start() -> Player { Player.launch("{program()} --seed 1 --level 9", "") }
+
+// Linux only lets Ctrl-Z stop a program if there's a shell that could resume it.
+fn Player.start_in_shell() -> Player {
+  Player.launch("sh -i", "unset HISTFILE; \"$PROGRAM\" --seed 1 --level 9\r")
+}
+
+fn Player.launch(command: exec.Command, typed: Str) -> Player {
   options = exec.Start {
     input: :terminal,
     output: :terminal,
+    error: :terminal,
     rows: 24,
     columns: 80,
     input_permit: exec.any_input(),
   }
 
-  :started(game) =
-    exec.start("{program()} --seed 1 --level 9", options) else panic("it didn't start")
-  terminal = Exec.stream(game, :input) else panic("it has no terminal")
-  var player = Player { game, terminal, pane: tui.Pane.new(80, 24, 0), state: App.new(1, 9) }
+  :started(child) = exec.start(command, options) else panic("it didn't start")
+  terminal = Exec.stream(child, :input) else panic("it has no terminal")
+  terminal.add(typed)
+  var player = Player { child, terminal, pane: tui.Pane.new(80, 24, 0), state: App.new(1, 9) }
   player.check_family()
   player
 }
@@ -50,7 +61,7 @@ fn Player.check_family(edit self) {
   size = @state.game.family.size()
   @wait_for("{size} workers", screen => pids_on(screen).size == size)
   check_processes(@pids(), @state.game.family)
-  found = workers_below(Exec.pid(@game))
+  found = workers_below(Exec.pid(@child))
   if found != @pids().sorted() { panic("it shows the workers {@pids()}, but has {found}") }
 }
 
@@ -137,6 +148,7 @@ fn wins_under_outside_load() {
     })
   })
 
+  if ticks(Exec.pid(outsider)) == 0 { panic("there was no outside load") }
   _ = exec.stop(outsider, :kill, 1s)
 }
 
@@ -173,6 +185,48 @@ fn restarting_mends_a_broken_family() {
   if old_pids.any(pid => is_running(pid)) { panic("an old worker is still running") }
 }
 
+// Returns once the shell has the terminal back.
+fn Player.suspend(edit self) {
+  @terminal.add("\x1a")
+  @wait_for("the shell", screen => not screen.contains("After You, Please"))
+  @terminal.add("echo answer $((6 * 7))\r")
+  @wait_for("the shell's answer", screen => screen.contains("answer 42"))
+}
+
+fn check_resting(pids: [Int]) {
+  eventually("the workers have stopped", () => pids.all(pid => stat_field(pid, 3) == "T"))
+  before = pids.map(pid => ticks(pid))
+  _ = tasks.sleep(500ms)
+  if pids.map(pid => ticks(pid)) != before { panic("a worker ran while the game was suspended") }
+}
+
+fn workers_rest_while_suspended() {
+  var player = Player.start_in_shell()
+  pids = player.pids()
+  player.suspend()
+  check_resting(pids)
+
+  at_rest = pids.map(pid => ticks(pid))
+  player.terminal.add("fg\r")
+  for row, pid in pids {
+    eventually("{pid} is busy again", () => ticks(pid) > at_rest[row])
+  }
+
+  player.check_family()
+  if player.pids() != pids { panic("resuming replaced the workers") }
+  player.solve()
+}
+
+// A stopped worker can't notice that its input has ended, so something else has to kill it.
+fn nobody_outlives_a_suspended_game() {
+  var player = Player.start_in_shell()
+  pids = player.pids()
+  player.suspend()
+  check_resting(pids)
+  player.terminal.add("kill -9 %1\r")
+  eventually("the resting workers are gone", () => not pids.any(pid => is_running(pid)))
+}
+
 type Ending = quit | ctrl_c | terminated | killed | hung_up
 
 fn nobody_outlives(ending: Ending) {
@@ -182,13 +236,13 @@ fn nobody_outlives(ending: Ending) {
   match ending {
     :quit => player.terminal.add("q")
     :ctrl_c => player.terminal.add("\x03")
-    :terminated => _ = Exec.signal(player.game, :term, false)
-    :killed => _ = Exec.signal(player.game, :kill, false)
+    :terminated => _ = Exec.signal(player.child, :term, false)
+    :killed => _ = Exec.signal(player.child, :kill, false)
     :hung_up => Net.close(player.terminal)
   }
 
   eventually("the workers are gone after {ending}", () => not pids.any(pid => is_running(pid)))
-  if ending is :quit and exec.wait_for_end(player.game) is not :exited(0) {
+  if ending is :quit and exec.wait_for_end(player.child) is not :exited(0) {
     panic("it didn't end cleanly")
   }
 }
@@ -201,5 +255,7 @@ fn main() {
   wins_under_outside_load()
   a_living_family_is_replaced()
   restarting_mends_a_broken_family()
+  workers_rest_while_suspended()
+  nobody_outlives_a_suspended_game()
   for ending in Ending.all { nobody_outlives(ending) }
 }
