@@ -1,5 +1,5 @@
 // What the game and its worker processes say to each other, a line at a time.
-import ./family { WorkerId }
+import ./family { Family, WorkerId }
 import ./game { Game }
 import ./weights { Niceness }
 
@@ -23,33 +23,71 @@ pub fn parse(line: [u8]) -> Order? {
   none
 }
 
+// A worker's niceness once these orders have been carried out in sequence, starting from one worker
+// at
+// 0. A worker ignores an order to be less polite, and Linux gives a child its parent's niceness.
+spec fn niceness_under(orders: [Order], id: Int) -> Int {
+  order = orders.last() else return 0
+  earlier = orders[..orders.size - 1]
+  match order {
+    :be_polite(worker, niceness) if worker == id => max(niceness_under(earlier, id), niceness)
+    :have_child(parent, child) if child == id => niceness_under(earlier, parent)
+    else => niceness_under(earlier, id)
+  }
+}
+
 // Returns the orders that turn one fresh worker into this game's family. A move only adds to the
 // end of the list. No order gives a newborn its niceness, since Linux sees to that.
 pub fn for_game(game: Game) -> List<Order> {
-  var replay = Game.new(game.puzzle)
-  var orders = births_from(1, replay)
-  for move in game.played {
+  claim every id, worker in game.family.workers { niceness_under(result, id) == worker.niceness }
+
+  var replay = Game.new(game.puzzle), orders = List<Order>()
+  add_births(edit orders, 1, replay.family)
+  for turn, move in game.played {
+    invariant identical(replay.puzzle, game.puzzle) and replay.played == game.played[..turn]
+    invariant every id, worker in replay.family.workers {
+      niceness_under(orders, id) == worker.niceness
+    }
+
     before = copy replay.family
     replay.play(move) catch refusal { panic("{refusal.message}") }
     for id, worker in before.workers {
+      invariant every told in 0..id {
+        niceness_under(orders, told) == replay.family.workers[told].niceness
+      }
+
+      invariant every untold in id..before.workers.size {
+        niceness_under(orders, untold) == before.workers[untold].niceness
+      }
+
       niceness = replay.family.workers[id].niceness
       if niceness != worker.niceness { orders.push(:be_polite(id, niceness)) }
     }
 
-    orders.append(births_from(before.size(), replay))
+    add_births(edit orders, before.size(), replay.family)
   }
 
   orders
 }
 
-fn births_from(first: WorkerId, game: Game) -> List<Order> {
-  var orders = List<Order>()
-  for child in first..game.family.size() {
-    parent = game.family.workers[child].parent() else panic("only the first worker has no parent")
-    orders.push(:have_child(parent, child))
+fn add_births(edit orders: List<Order>, first: WorkerId, members: Family) {
+  proved require 1 <= first <= members.workers.size
+  proved require every id, worker in members.workers {
+    if id < first {
+      niceness_under(orders, id) == worker.niceness
+    } else {
+      worker.parent() is some(parent) and members.workers[parent].niceness == worker.niceness
+    }
   }
 
-  orders
+  claim every id, worker in members.workers { niceness_under(orders, id) == worker.niceness }
+
+  for child in first..members.size() {
+    invariant every id in 0..child { niceness_under(orders, id) == members.workers[id].niceness }
+
+    parent = members.workers[child].parent() else panic("only the first worker has no parent")
+    orders.push(:have_child(parent, child))
+  }
 }
 
 // A worker says this once, as it starts. Anything else that it prints is a complaint.
