@@ -6,7 +6,7 @@ const stat_line =
 test "a stat line is read, whatever the process is named" {
   expect parse_stat(stat_line)
     == Stat { niceness: 5, ticks: 257, start_time: 36663, has_exited: false }
-  expect parse_stat(stat_line.replace(" R ", " Z "))?.has_exited == true
+  expect parse_stat(stat_line.replace(" R ", each(" Z ", " X ")))?.has_exited == true
   expect parse_stat(each("", "2007 (a) R 1 2 3", stat_line.replace("250", "-9"))) is none
 }
 
@@ -70,4 +70,56 @@ test "a zombie, or a stranger with a worker's pid, isn't measured" {
   found[2].start_time = 2
   meter.record(1s, found)
   expect meter.latest(0) is not none and meter.latest(1) is none and meter.latest(2) is none
+}
+
+test "the window is from half a second to four seconds" {
+  (time, is_measured) = each((499ms, false), (500ms, true), (4s, true), (4001ms, false))
+  var meter = Meter.new()
+  meter.record(0s, stats([(0, 0)]))
+  meter.record(time, stats([(0, 10)]))
+  expect (meter.usage() is not none) == is_measured
+}
+
+test "measuring starts afresh if a count goes backward" {
+  var meter = Meter.new()
+  meter.record(0s, stats([(0, 50), (0, 50)]))
+  meter.record(1s, stats([(0, 49), (0, 150)]))
+  expect meter.usage() is none
+}
+
+// The time from one look at three workers to the next. About one in eight has a move in it.
+data Interval { quarter_seconds: Small, ticks: [u8; 3], move_if_eight: Small }
+type Small = Int where 1 <= it <= 8
+
+fn seconds_in(intervals: [Interval]) -> F64 {
+  F64(intervals.sum(each => each.quarter_seconds)) / 4.0
+}
+
+test "shares are those of the last four seconds, or since the last move" (
+  intervals: List<Interval>,
+) {
+  var meter = Meter.new(), time = 0s, recent = List<Interval>()
+  var workers: List<(Int, Size)> = [(0, 700), (0, 0), (0, 30)]
+  meter.record(time, stats(workers))
+  for interval in intervals {
+    time += 250ms * interval.quarter_seconds
+    for id, gain in interval.ticks { workers[id].1 += gain }
+    recent.push(interval)
+    while seconds_in(recent) > 4.0 { recent.remove(0) }
+    if interval.move_if_eight == 8 {
+      workers[1].0 += 1
+      recent.clear()
+    }
+
+    meter.record(time, stats(workers))
+    gains = [0, 1, 2].map(id => F64(recent.sum(each => Int(each.ticks[id]))))
+    total = gains.sum()
+    expect (meter.usage() is none) == (seconds_in(recent) < 0.5 or total == 0.0)
+    usage = meter.usage() else continue
+    for id, gain in gains {
+      expect F64(usage.shares[id]) == (1000.0 * gain / total).round()
+    }
+
+    expect F64(usage.family_percent) == min((total / seconds_in(recent)).floor(), 100.0)
+  }
 }
