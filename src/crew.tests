@@ -53,6 +53,14 @@ test "so is a failure to start" {
     == "this program can't be run as a worker"
 }
 
+test "a restart kills the whole tree, and forgets its trouble" {
+  var workers = started_with(Script { steps: [:stdout("no luck\n"), :read_to_end] })
+  workers.listen_after(1s)
+  workers.follow(2, Game.new(samples.puzzle()))
+  expect Exec.start_settings.all(options => options.group is :tree(_))
+  expect Exec.signals.has(:kill) and workers.live.trouble is none
+}
+
 test "the workers who have said hello are looked up in /proc" with Fs = FakeDisk.new() {
   Fs.files["/proc/70/stat"] = copy "70 (exe) R 1 1 1 0 -1 0 0 0 0 0 40 2 0 0 23 3 1 0 99 0".bytes
   var workers = started_with(Script { steps: [:stdout("hello 0 70\nhello 1 71\n"), :read_to_end] })

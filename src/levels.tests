@@ -40,6 +40,14 @@ test "in a plain model, each level's solution reaches its targets within the lim
   }
 }
 
+test "so does that of any seed" (seed: u32, number: u8) { check(generate(seed, 1 + number % 10)) }
+
+test "levels grow until the ninth, and then stay that size" {
+  puzzles = List.filled_by(10, i => generate(1, i + 1).puzzle)
+  expect puzzles.map(puzzle => puzzle.targets.size) == [2, 3, 4, 4, 5, 6, 6, 7, 7, 7]
+  expect puzzles.map(puzzle => puzzle.move_limit) == [1, 2, 2, 2, 3, 3, 4, 4, 5, 5]
+}
+
 test "the largest seed and level number work too" {
   check(generate(u32.max_value(), Int.max_value()))
 }

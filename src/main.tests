@@ -61,9 +61,17 @@ test "a move reaches the workers, and a restart or a new level replaces them" {
 
 test "it won't start if it's too polite itself" {
   run_as_written()
-  Process.niceness = 5
-  expect main() == 1 and Log.lines.any(line => line.contains("was started at 5"))
+  niceness = each(1, 5, 19)
+  Process.niceness = niceness
+  expect main() == 1 and Log.lines.any(line => line.contains("was started at {niceness},"))
   expect Exec.calls.is_empty()
+}
+
+test "if it's started below 0, its workers still start at 0" {
+  run_as_written()
+  Process.niceness = -5
+  Stdin.after(1s, "q")
+  expect main() == 0 and Exec.start_settings[0].priority == 0 and Process.niceness == -5
 }
 
 test "the workers rest while the game is suspended" {

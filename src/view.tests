@@ -34,6 +34,8 @@ test "the right move wins, and opens the next level" {
   expect screen_after(1, "{down}{right}\rn").contains("Level 2")
 }
 
+test "a level can't be skipped" { expect screen_after(1, "n") == screen_after(1, "") }
+
 test "a wrong move can only be mended by restarting" {
   expect screen_after(1, "\r\rn").contains("Out of moves")
   expect screen_after(1, "\rr") == screen_after(1, "")
@@ -93,6 +95,15 @@ test "live shares neither win a level nor spoil a win" {
   expect not screen_after(1, "", live_with(71, 29)).contains("Solved!")
   screen = screen_after(1, "{down}{right}\r", live_with(100, none))
   expect screen.contains("Solved!") and screen.contains("pid 71 is gone")
+}
+
+test "a niceness that someone else raised shows on the live side only" {
+  var live = Live { cpu: 3, pids: Map.of_pairs([(1, 71)]) }, found = Map<WorkerId, Stat>()
+  found[1] = Stat { niceness: 19, ticks: 0, start_time: 1, has_exited: false }
+  live.meter.record(0s, found)
+  screen = screen_after(1, "{down}{right}\r", live)
+  expect screen.contains("Solved!")
+  expect rows_of("Bea", screen) == "Bea 4 29.2% measuring / 29.2% ✓ pid 71 nice 19"
 }
 
 test "trouble is shown" {

@@ -42,3 +42,22 @@ test "it complains of a line that isn't an order" {
   expect serve(0) == 1 and Log.lines == ["worker 0: that isn't an order"]
   expect Process.niceness == 0
 }
+
+test "it complains if it can't read or raise its niceness" {
+  verb = each("read", "raise")
+  if verb == "read" {
+    Process.priority.answer_next(:failed(:denied))
+  } else {
+    ProcessControl.nice.answer_next(:failed(:denied))
+  }
+
+  Stdin.after(1s, "nice 0 3\n")
+  expect serve(0) == 1 and Log.lines.any(line => line.contains("can't {verb} its niceness"))
+  expect Process.niceness == 0
+}
+
+test "it needs no special rights" {
+  Process.own_user = 1000
+  Stdin.after(1s, "nice 0 3\nnice 0 2\nnice 0 19\n")
+  expect serve(0) == 0 and Process.niceness == 19
+}

@@ -31,6 +31,10 @@ pub fn ticks(pid: Int) -> Int {
   [14, 15].sum(field => stat_field(pid, field)?.to_int() else panic("{pid} is gone"))
 }
 
+pub fn open_files(pid: Int) -> Size {
+  io.list_names("/proc/{pid}/fd").size catch e { panic("can't list {e}") }
+}
+
 pub fn is_running(pid: Int) -> Bool { stat_field(pid, 3) is some(state) and state != "Z" }
 
 pub fn eventually(what: Str, holds: fn() -> Bool) {

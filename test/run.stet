@@ -154,6 +154,7 @@ fn wins_under_outside_load() {
 
 fn a_living_family_is_replaced() {
   var player = Player.start()
+  files_at_first = machine.open_files(Exec.pid(player.child))
   player.solve()
   player.state.restart()
   player.replace_family("r")
@@ -166,6 +167,9 @@ fn a_living_family_is_replaced() {
   player.replace_family("n")
   player.wait_for("the next level", screen => screen.contains("Level 10"))
   player.solve()
+  eventually("the old workers' pipes are closed", () => {
+    machine.open_files(Exec.pid(player.child)) <= files_at_first
+  })
 }
 
 fn restarting_mends_a_broken_family() {
