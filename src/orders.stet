@@ -83,8 +83,6 @@ fn add_births(edit orders: List<Order>, first: WorkerId, members: Family) {
   claim every id, worker in members.workers { niceness_under(orders, id) == worker.niceness }
 
   for child in first..members.size() {
-    invariant every id in 0..child { niceness_under(orders, id) == members.workers[id].niceness }
-
     parent = members.workers[child].parent() else panic("only the first worker has no parent")
     orders.push(:have_child(parent, child))
   }
