@@ -27,6 +27,8 @@
 - Hints cost nothing. They outlast a restart, and always describe the solution from the first move.
 - A live share is a worker's part of what the whole family got, over at most the last 4 seconds.
   Measuring starts afresh when a niceness changes, or a worker comes or goes.
+- All bars are on one scale, which ends at the first multiple of 10% that holds every predicted share
+  and target. A live bar that's longer is cut off there.
 - The workers run on the last processor that the game is allowed to use.
 - If someone else kills a worker, its branch goes with it and is shown as gone. If someone else raises
   its niceness, the game doesn't lower it again. Neither affects winning, and a restart mends both.

@@ -37,21 +37,44 @@ It needs Linux and a terminal of 80 by 24, and no special rights. It keeps one p
 
 ## What's proved
 - In the game's own record of the family, no move lowers a niceness. A card adds its steps, up to 19,
-  to just the chosen worker or branch, and a newborn gets its parent's niceness.
+  to just the chosen worker, or to that worker and its descendants. A newborn gets its parent's
+  niceness.
 - No card is played twice, the move limit is never passed, and a refused move changes nothing.
+- Every level starts with everyone at 0, and has one target for each worker and a card for each move.
+  No two births share a move, each parent is alive by then, and each child comes after just the move
+  that the level says.
 - A level is won exactly when everyone is born and the weight table puts each share, to the nearest
-  tenth of a percent, within half a point of its target. That decision reads nothing from the machine.
+  tenth of a percent, within half a point of its target. That depends only on the level and your moves.
+  That the table has Linux's numbers is only tested.
+- Every level that's offered has a solution whose moves are all allowed, and win within the limit. The
+  generator gets there by the check below. The rules that this is proved against are in
+  src/rulebook.stet.
+- Restarting gives the same level with nothing played. Replacing the processes is only tested.
+- The orders that the game works out for its workers, if carried out in sequence, leave each with the
+  niceness that it has in the game. Sending them and carrying them out is only tested.
 - A running worker only ever sets a niceness above the one that it has just read for itself. Starting
-  each attempt's first worker at 0 is only tested.
+  each attempt's first worker at 0, and leaving a child to inherit, is only tested.
+- The length that's worked out for a bar is in proportion to its share, rounded up to half a cell, and
+  stops at the end of the scale. Drawing the right share at that length is only tested.
 
 ## What's checked at run time
-Each level's solution is played through the game's rules before the level is offered, and has to win
-within the move limit. It's proved that no level skips this check.
+Each level's solution is played through the game's rules before the level is offered, and a level that
+fails is drawn again. It's proved that no level skips this check, and that it says yes exactly when
+every move is allowed and the level is then won.
 
 ## What's only tested
-- That the generator finds a level, and that its solution also reaches the targets in a separate model.
-- That the real processes follow the game: their parents, nicenesses and single processor, and that
-  their live shares come within two points of the table's under outside load.
-- That restarting replaces every worker, that they rest after Ctrl-Z, and that none is left after q,
-  Ctrl-C, SIGTERM, SIGKILL or a closed terminal.
-- The screen, the keys and the reading of /proc.
+- That the generator finds a level in the end, and that its solution also reaches the targets in a
+  separate model.
+- That all 20 weights are Linux's, both as recorded and as the running kernel reports them for a real
+  worker.
+- That the real processes follow the game after every move: their parents, nicenesses and single
+  processor, and that there are no others. Their live shares come within two points of the table's
+  under outside load.
+- That restarting, or going on to the next level, replaces every real worker, and that they rest after
+  Ctrl-Z and work again after `fg`.
+- That none is left after q, Ctrl-C, SIGTERM, SIGKILL or a closed terminal, or if the game is killed
+  while it's suspended.
+- The screen, the keys, the reading of /proc, and the live shares that are worked out from it.
+
+The scripts in test/ run the real processes. They skip themselves if they're started at a niceness above
+0, and so does test/kernel.stet if the kernel doesn't show weights in /proc/PID/sched.
