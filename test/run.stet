@@ -231,6 +231,15 @@ fn nobody_outlives_a_suspended_game() {
   eventually("the resting workers are gone", () => not pids.any(pid => is_running(pid)))
 }
 
+// This is what bash sends for `kill %1`.
+fn ending_a_suspended_game_leaves_the_shell_alone() {
+  var player = Player.start_in_shell()
+  player.suspend()
+  player.terminal.add("kill -TERM %1; kill -CONT %1\r")
+  player.wait_for("its last words", screen => screen.contains("carry on"))
+  if not player.screen().contains("answer 42") { panic("the shell's screen was wiped") }
+}
+
 type Ending = quit | ctrl_c | terminated | killed | hung_up
 
 fn nobody_outlives(ending: Ending) {
@@ -261,5 +270,6 @@ fn main() {
   restarting_mends_a_broken_family()
   workers_rest_while_suspended()
   nobody_outlives_a_suspended_game()
+  ending_a_suspended_game_leaves_the_shell_alone()
   for ending in Ending.all { nobody_outlives(ending) }
 }
