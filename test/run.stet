@@ -2,7 +2,7 @@
 import exec
 import net
 import tasks
-import unix { Process, ProcessControl }
+import unix { Process, ProcessControl, SignalKind }
 import extra/tui
 import /src/app { App }
 import /src/board
@@ -231,13 +231,30 @@ fn nobody_outlives_a_suspended_game() {
   eventually("the resting workers are gone", () => not pids.any(pid => is_running(pid)))
 }
 
-// This is what bash sends for `kill %1`.
-fn ending_a_suspended_game_leaves_the_shell_alone() {
+type Job = foreground | suspended | background
+
+fn the_shell_gets_its_screen_back(job: Job, signal: SignalKind) {
   var player = Player.start_in_shell()
-  player.suspend()
-  player.terminal.add("kill -TERM %1; kill -CONT %1\r")
-  player.wait_for("its last words", screen => screen.contains("carry on"))
-  if not player.screen().contains("answer 42") { panic("the shell's screen was wiped") }
+  pids = player.pids()
+
+  // The game leads the terminal's foreground group.
+  game = stat_field(Exec.pid(player.child), 8)?.to_int() else panic("the shell is gone")
+  if job is not :foreground { player.suspend() }
+  if job is :background {
+    player.terminal.add("bg; echo answer $((7 * 7))\r")
+    player.wait_for("that bg has run", screen => screen.contains("answer 49"))
+    eventually("it's waiting for the terminal", () => stat_field(game, 3) == "T")
+  }
+
+  // A shell's `kill %1` also resumes the job, so that it can act on the signal.
+  for each in [signal, :cont] { _ = ProcessControl.signal(game, each) }
+  player.wait_for("its last words", screen => screen.contains("To carry on"))
+  if not player.screen().contains("unset HISTFILE") or player.screen().contains("After You") {
+    panic("{signal} to a {job} game spoiled the shell's screen")
+  }
+
+  if player.pane.frame(0).cursor is none { panic("{signal} to a {job} game hid the cursor") }
+  eventually("everyone is gone", () => not (pids + [game]).any(pid => is_running(pid)))
 }
 
 type Ending = quit | ctrl_c | terminated | killed | hung_up
@@ -270,6 +287,8 @@ fn main() {
   restarting_mends_a_broken_family()
   workers_rest_while_suspended()
   nobody_outlives_a_suspended_game()
-  ending_a_suspended_game_leaves_the_shell_alone()
   for ending in Ending.all { nobody_outlives(ending) }
+  for job in Job.all {
+    for signal in [SignalKind.term, :int, :hup] { the_shell_gets_its_screen_back(job, signal) }
+  }
 }
