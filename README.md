@@ -74,6 +74,8 @@ every move is allowed and the level is then won.
   Ctrl-Z and work again after `fg`.
 - That none is left after q, Ctrl-C, SIGTERM, SIGKILL or a closed terminal, or if the game is killed
   while it's suspended.
+- That the shell gets its screen and cursor back after SIGTERM, SIGINT or SIGHUP, even if the game was
+  suspended.
 - The screen, the keys, the reading of /proc, and the live shares that are worked out from it.
 
 The scripts in test/ run the real processes. They skip themselves if they're started at a niceness above

@@ -4,6 +4,7 @@
 import cli
 import io
 import screen_io { ScreenIo }
+import tasks
 import terminal
 import unix { Process, ProcessControl }
 import extra/term_ui as ui
@@ -48,7 +49,9 @@ fn run_on_screen(edit state: App) -> ui.Ending {
       view.show(edit state, workers.live)
       if ui.is_pressed(:char('z'), mods: :ctrl) {
         workers.pause_while(() => { _ = ScreenIo.suspend() })
-        ui.repaint()
+
+        // If a signal woke the game only to end it, the screen is still the shell's.
+        if tasks.is_canceled() { ui.quit() } else { ui.repaint() }
       }
     })
   })
