@@ -135,3 +135,14 @@ test "it says so if the terminal is too small" {
 
   expect frame.text().contains("at least 80 by 24") != fits
 }
+
+test "a child who's born to a killed parent isn't said to be starting" {
+  var live = live_with(100, none)
+  live.pids[2] = 72
+  expect rows_of("Dot", screen_after(4, "{down}\r", live)).contains("never started")
+}
+
+test "nor is anyone, if the first worker couldn't be started" {
+  screen = screen_after(1, "", Live { cpu: 3, trouble: "a worker didn't start" })
+  expect screen.count("never started") == 2
+}
