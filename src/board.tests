@@ -112,3 +112,53 @@ test "a predicted bar turns green just when it meets its target" {
   bars = drawn(state, [0, 0]).runs().flat_map(row => row.filter(run => run.text.contains("▄")))
   expect bars.size == 2 and bars.all(bar => bar.style.color == color)
 }
+
+type AnyWorker = Int where 0 <= it < max_workers
+type Event = move | start(AnyWorker) | kill(AnyWorker)
+
+// What Linux does: only a running parent can start a child, and a branch dies with its head.
+type Processes { started: Set<WorkerId> = Set.of([0]), running: Set<WorkerId> = Set.of([0]) }
+
+fn Processes.start(edit self, members: Family, id: WorkerId) {
+  parent = members.workers.get(id)?.parent() else return
+  if @started.has(id) or not @running.has(parent) { return }
+  @started.add(id)
+  @running.add(id)
+}
+
+fn Processes.kill(edit self, members: Family, victim: WorkerId) {
+  @running.retain(id => id != victim and not members.workers[id].ancestors.has(victim))
+}
+
+fn Processes.as_seen(self) -> Live {
+  var live = Live { cpu: 3, pids: Map.of(@started.keys(), id => (id, 70 + Int(id))) }
+  stat = Stat { niceness: 0, ticks: 0, start_time: 1, has_exited: false }
+  live.meter.record(0s, Map.of(@running.keys(), id => (id, stat)))
+  live
+}
+
+test "whoever is killed, and whenever, the board says what became of each worker" (
+  number: LevelNumber,
+  events: List<Event>,
+) {
+  var state = App.new(1, number), now = Processes {}
+  for event in events {
+    match event {
+      :move => state.play()
+      :start(id) => now.start(state.game.family, id)
+      :kill(id) => now.kill(state.game.family, id)
+    }
+  }
+
+  var in_the_end = copy now, frame = Frame.new((78, height(state)))
+  for id in 0..state.game.family.size() { in_the_end.start(state.game.family, id) }
+  draw(edit frame, state, now.as_seen())
+  board = frame.text()
+  for id in 0..state.game.family.size() {
+    row = board.lines().first_where(line => line.words().has(name(id))) else panic("no row")
+    expect row.contains("starting") == (in_the_end.started.has(id) and not now.started.has(id))
+    expect row.contains("never started") == not in_the_end.started.has(id)
+    expect row.contains("is gone") == (now.started.has(id) and not now.running.has(id))
+    expect row.contains("measuring") == now.running.has(id)
+  }
+}
