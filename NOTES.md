@@ -32,4 +32,6 @@
 - The workers run on the last processor that the game is allowed to use.
 - If someone else kills a worker, its branch goes with it and is shown as gone. If someone else raises
   its niceness, the game doesn't lower it again. Neither affects winning, and a restart mends both.
+- A child who's born into a killed branch is shown as "never started". So is everyone, with the reason,
+  if the first worker can't be started. The level can still be played.
 - Nothing is saved.

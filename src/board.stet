@@ -3,7 +3,7 @@
 import extra/tui { Color, Frame, Style }
 import ./app { App }
 import ./crew { Live }
-import ./family { Family, WorkerId }
+import ./family { Family, Worker, WorkerId }
 import ./game { is_on_target, max_workers }
 import ./weights { Share, percent }
 
@@ -23,6 +23,7 @@ const live_text_width = 7
 
 const faint = Style { dim: true }
 const preview_style = Style { color: :magenta, bold: true }
+const missing_style = Style { color: :red }
 const target_color: Color = :yellow
 const live_color: Color = :numbered(75)
 
@@ -80,7 +81,10 @@ pub fn draw(edit frame: Frame, state: App, live: Live) {
     }
 
     draw_prediction(edit frame, row, state, scale, id)
-    if id < state.game.family.size() { draw_live(edit frame, row, live, scale, id) }
+    if state.game.family.workers.get(id) is some(worker) {
+      draw_live(edit frame, row, live, scale, id, worker)
+    }
+
     if preview is some(next) {
       draw_preview(edit frame, row, state.game.family, next, scale, id)
     }
@@ -153,11 +157,15 @@ fn draw_preview(
   frame.put(predicted_column + scale.width + 8, row, "→ {percent(next.shares()[id])}", style)
 }
 
-fn draw_live(edit frame: Frame, row: Int, live: Live, scale: Scale, id: WorkerId) {
+fn draw_live(edit frame: Frame, row: Int, live: Live, scale: Scale, id: WorkerId, worker: Worker) {
   column = scale.live_column()
-  pid = live.pids.get(id) else return frame.put(column, row, "starting", faint)
-  stat = live.meter.latest(id)
-    else return frame.put(column, row, "pid {pid} is gone", Style { color: :red })
+  pid = live.pids.get(id) else {
+    if live.may_start(worker) { return frame.put(column, row, "starting", faint) }
+    return frame.put(column, row, "never started", missing_style)
+  }
+
+  stat =
+    live.meter.latest(id) else return frame.put(column, row, "pid {pid} is gone", missing_style)
 
   frame.put(column, row + 1, "pid {pid}  nice {stat.niceness}", faint)
   usage = live.meter.usage() else return frame.put(column, row, "measuring", faint)

@@ -5,7 +5,7 @@ import net
 import streams { LineReader }
 import system
 import unix { Process }
-import ./family { WorkerId }
+import ./family { Worker, WorkerId }
 import ./game { Game }
 import ./meter { Meter, Stat }
 import ./orders
@@ -21,6 +21,12 @@ pub data Live {
   pids: Map<WorkerId, Int> = Map(),
   meter: Meter = Meter.new(),
   trouble: Text? = none,
+}
+
+// Whether a worker who hasn't said hello may yet do so. It takes its ancestors to start it.
+pub fn Live.may_start(self, awaited: Worker) -> Bool {
+  if @pids.is_empty() { return @trouble is none }
+  not awaited.ancestors.any(id => @pids.has(id) and @meter.latest(id) is none)
 }
 
 pub type Crew { pub readonly live: Live, attempt: Int? = none, running: Running? = none }
