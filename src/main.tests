@@ -88,6 +88,39 @@ test "quitting says how to carry on" {
   expect main() == 0 and Stdout.out.ends_with("To carry on, pass --seed 1 --level {number}\n")
 }
 
+fn winning_keys(take state: App) -> Text {
+  var keys = ""
+  for move in copy state.level.solution {
+    while state.worker != move.worker {
+      state.choose_worker(1)
+      keys.add("\x1b[B")
+    }
+
+    while state.card != move.card {
+      state.choose_card(1)
+      keys.add("\x1b[C")
+    }
+
+    state.play()
+    keys.add("\r")
+  }
+
+  keys
+}
+
+test "the options to carry on with are accepted, even after the highest level" {
+  run_as_written()
+  Env.arguments = ["--seed=1", "--level=4294967295"]
+  Stdin.after(1s, "{winning_keys(App.new(1, 4294967295))}q")
+  expect main() == 0
+
+  printed = Stdout.out.utf8_lossy()
+  advice = printed.cut_text("To carry on, pass ").1 else panic("it didn't say")
+  Env.arguments = advice.words().map(word => copy word)
+  Stdin.after(1s, "q")
+  expect main() == 0
+}
+
 test "a level or a seed that's out of range is refused" {
   run_as_written()
   Env.arguments = [each("--level=0", "--level=4294967296", "--seed=-1")]
