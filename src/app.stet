@@ -2,7 +2,7 @@
 // module knows nothing about the screen or the processes.
 import ./family { Family, WorkerId }
 import ./game { Game, Move }
-import ./levels { Level }
+import ./levels { Level, LevelNumber }
 
 // `attempt` counts the games that have been started, on any level. `hints` counts those asked for
 // on this one: the first gives the nicenesses to aim for, and each later one gives a move.
@@ -17,7 +17,7 @@ pub type App {
   // The puzzle in play is the one that the level's solution solves.
   claim identical(@game.puzzle, @level.puzzle)
 
-pub fn App.new(seed: u32, number: Int) -> App {
+pub fn App.new(seed: u32, number: LevelNumber) -> App {
   level = levels.generate(seed, number)
   App { game: Game.new(level.puzzle), level }
 }

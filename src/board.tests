@@ -75,10 +75,10 @@ fn bars_on(frame: Frame) -> List<Bar> {
   bars
 }
 
-type LevelNumber = Int where 1 <= it <= 9
+type EarlyLevel = Int where 1 <= it <= 9
 
 test "every bar is as long as its percentage says, on one scale" (
-  number: LevelNumber,
+  number: EarlyLevel,
   moves: List<u8>,
   ticks: [u8; 7],
   extra_columns: u8,
@@ -138,7 +138,7 @@ fn Processes.as_seen(self) -> Live {
 }
 
 test "whoever is killed, and whenever, the board says what became of each worker" (
-  number: LevelNumber,
+  number: EarlyLevel,
   events: List<Event>,
 ) {
   var state = App.new(1, number), now = Processes {}

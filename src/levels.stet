@@ -4,14 +4,25 @@ import ./family { Card, Family, Reach, Steps }
 import ./game { Birth, Game, Move, Puzzle, max_workers }
 import ./rulebook
 
+const highest_level = 4_294_967_295
+
+pub type LevelNumber = Int where 1 <= it <= highest_level
+
 pub type Level {
   pub readonly seed: u32,
-  pub readonly number: Int,
+  pub readonly number: LevelNumber,
   pub readonly puzzle: Puzzle,
   pub readonly solution: List<Move>,
 }
   claim @puzzle.is_solved_by(@solution)
   claim rulebook.solves(@puzzle, @solution) and @solution.size <= @puzzle.move_limit
+
+pub fn Level.next_number(self) -> LevelNumber {
+  // Every level leads to one that the player can ask for.
+  claim never panics
+
+  @number + 1
+}
 
 // `singles` and `branches` count the cards of each kind. There may be more cards than moves.
 data Recipe { founders: Size, births: Size, singles: Size, branches: Size, moves: Size }
@@ -37,8 +48,7 @@ const card_steps: List<Steps> = [1, 2, 3, 4]
 const smallest_target = 40
 
 // The same seed and number always give the same level.
-pub fn generate(seed: u32, number: Int) -> Level uses nothing {
-  require number >= 1
+pub fn generate(seed: u32, number: LevelNumber) -> Level uses nothing {
   claim result.seed == seed and result.number == number
   claim never panics
 

@@ -49,7 +49,7 @@ test "levels grow until the ninth, and then stay that size" {
 }
 
 test "the largest seed and level number work too" {
-  check(generate(u32.max_value(), Int.max_value()))
+  check(generate(u32.max_value(), highest_level))
 }
 
 test "a seed repeats its levels, and other seeds and numbers give others" {

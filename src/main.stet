@@ -10,6 +10,7 @@ import unix { Process, ProcessControl }
 import extra/term_ui as ui
 import ./app { App }
 import ./crew { Crew }
+import ./levels { LevelNumber }
 import ./view
 import ./worker
 
@@ -24,8 +25,6 @@ data Options {
   seed: u32?,              // play the levels that this seed gives, and not random ones
   worker: u8?,             // be one of the workers (the game passes this to itself)
 }
-
-type LevelNumber = u32 where it >= 1, "has to be at least 1"
 
 Options is cli.Cli {}
 
@@ -78,7 +77,7 @@ fn main() -> u8 {
   }
 
   // Nothing is saved, so this is the way back in.
-  number = state.level.number + (if state.game.is_won() { 1 } else { 0 })
+  number = if state.game.is_won() { state.level.next_number() } else { state.level.number }
   Console.print("To carry on, pass --seed {state.level.seed} --level {number}")
 
   match ending {
