@@ -23,7 +23,8 @@
   the living workers, while targets are for the whole family.
 - A level ends as soon as it's won, even with moves left. The known solution may not be the only one,
   or the shortest.
-- Levels grow until the ninth, which has 7 workers and 5 moves, and then go on at that size.
+- Levels grow until the ninth, which has 7 workers and 5 moves, and then go on at that size. After
+  level 4294967295 comes level 1.
 - Hints cost nothing. They outlast a restart, and always describe the solution from the first move.
 - A live share is a worker's part of what the whole family got, over at most the last 4 seconds.
   Measuring starts afresh when a niceness changes, or a worker comes or goes.

@@ -33,10 +33,12 @@ pub fn App.restart(edit self) {
 }
 
 pub fn App.next_level(edit self) {
-  claim @level.seed == old @level.seed and @level.number == old @level.number + 1 and @hints == 0
+  claim @level.seed == old @level.seed
+    and @level.number == (old @level).next_number()
+    and @hints == 0
   claim @game.played.is_empty() and @attempt > old @attempt
 
-  self = App { ..App.new(@level.seed, @level.number + 1), attempt: @attempt + 1 }
+  self = App { ..App.new(@level.seed, @level.next_number()), attempt: @attempt + 1 }
 }
 
 pub fn App.ask_for_hint(edit self) {

@@ -20,8 +20,9 @@ pub type Level {
 pub fn Level.next_number(self) -> LevelNumber {
   // Every level leads to one that the player can ask for.
   claim never panics
+  claim if @number < highest_level { result == @number + 1 }
 
-  @number + 1
+  if @number == highest_level { 1 } else { @number + 1 }
 }
 
 // `singles` and `branches` count the cards of each kind. There may be more cards than moves.
