@@ -69,3 +69,11 @@ test "the workers who have said hello are looked up in /proc" with Fs = FakeDisk
   expect workers.live.meter.latest(0)?.niceness == 3
   expect workers.live.meter.latest(1) is none and workers.live.trouble is none
 }
+
+test "a restart leaves a processor that the game may no longer use" {
+  var workers = started_with(Script { steps: [:read_to_end] })
+  Process.affinity = [0, 1]
+  expect Process.cpus() == [0, 1]
+  workers.follow(2, Game.new(samples.puzzle()))
+  expect Exec.start_settings[1].cpus == [1] and workers.live.cpu == 1
+}
