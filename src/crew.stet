@@ -39,6 +39,11 @@ pub fn Crew.new() -> Crew {
 
 // Brings the processes up to date with the game. A new attempt gets all new workers.
 pub fn Crew.follow(edit self, attempt: Int, game: Game) {
+  // A family is held to one processor, which is the last that this program may use at the time.
+  claim before exec.start(_, options) {
+    last Process.cpus returned allowed and allowed.last() is some(cpu) and options.cpus == [cpu]
+  }
+
   if @attempt != attempt {
     @dismiss()
     @attempt = attempt
