@@ -23,6 +23,11 @@ pub data Live {
   trouble: Text? = none,
 }
 
+// Takes the last processor that this program may use, since interrupts tend to land on the first.
+fn Live.new() -> Live {
+  Live { cpu: Process.cpus().last() else panic("this program is running on something") }
+}
+
 // Whether a worker who hasn't said hello may yet do so. It takes its ancestors to start it.
 pub fn Live.may_start(self, awaited: Worker) -> Bool {
   if @pids.is_empty() { return @trouble is none }
@@ -31,11 +36,7 @@ pub fn Live.may_start(self, awaited: Worker) -> Bool {
 
 pub type Crew { pub readonly live: Live, attempt: Int? = none, running: Running? = none }
 
-// Takes the last processor that this program may use, since interrupts tend to land on the first.
-pub fn Crew.new() -> Crew {
-  cpu = Process.cpus().last() else panic("this program is running on something")
-  Crew { live: Live { cpu } }
-}
+pub fn Crew.new() -> Crew { Crew { live: Live.new() } }
 
 // Brings the processes up to date with the game. A new attempt gets all new workers.
 pub fn Crew.follow(edit self, attempt: Int, game: Game) {
@@ -47,6 +48,7 @@ pub fn Crew.follow(edit self, attempt: Int, game: Game) {
   if @attempt != attempt {
     @dismiss()
     @attempt = attempt
+    @live = Live.new()
     @running = start_first(@live.cpu) catch e {
       @live.trouble = "{e}"
       none
@@ -125,6 +127,4 @@ pub fn Crew.dismiss(edit self) {
     running.first.stop()
     Net.close(running.output)
   }
-
-  @live = Live { cpu: @live.cpu }
 }
