@@ -17,6 +17,19 @@ pub type App {
   // The puzzle in play is the one that the level's solution solves.
   claim identical(@game.puzzle, @level.puzzle)
 
+  // Workers last as long as their attempt, so within one no move is ever taken back.
+  claim every method {
+    @attempt > old @attempt
+      or (@attempt == old @attempt
+        and identical(@level, old @level)
+        and @game.played.starts_with(old @game.played))
+  }
+
+  // Choosing a move, or asking for a hint, plays nothing.
+  claim every method except [play, restart, next_level] {
+    identical(@game, old @game) and @attempt == old @attempt
+  }
+
 pub fn App.new(seed: u32, number: LevelNumber) -> App {
   level = levels.generate(seed, number)
   App { game: Game.new(level.puzzle), level }
@@ -70,6 +83,15 @@ pub fn App.selected_move(self) -> Move { Move { card: @card, worker: @worker } }
 
 // The selection is always a move that's allowed, so this does nothing only if the game is over.
 pub fn App.play(edit self) {
+  // Until the game is over, it plays the selected card on the selected worker.
+  spec before = old @game
+  claim @attempt == old @attempt
+  claim if before.is_won() or before.played.size == before.puzzle.move_limit {
+    identical(@game, before)
+  } else {
+    @game.played == before.played + [Move { card: old @card, worker: old @worker }]
+  }
+
   if @game.status() is not :playing { return }
   @game.play(@selected_move()) catch refusal { panic("{refusal.message}") }
   @choose_card(1)

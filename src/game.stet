@@ -129,6 +129,7 @@ pub fn Game.moves_left(self) -> Size { @puzzle.move_limit - @played.size }
 
 pub fn Game.status(self) -> Status uses nothing {
   claim (result is :won) == @is_won()
+  claim (result is :playing) == (not @is_won() and @played.size < @puzzle.move_limit)
 
   if @is_won() { :won } else if @moves_left() == 0 { :out_of_moves } else { :playing }
 }
