@@ -82,6 +82,7 @@ pub type Game {
       worker.ancestors.has(elder) == rulebook.descends_from(@puzzle, id, elder)
     }
   }
+  claim every id, worker in @family.workers { worker.parent() == rulebook.parent_of(@puzzle, id) }
 
 pub fn Game.new(take puzzle: Puzzle) -> Game {
   claim identical(result.puzzle, puzzle) and result.played.is_empty()

@@ -1,5 +1,5 @@
 // What the game and its worker processes say to each other, a line at a time.
-import ./family { Family, WorkerId }
+import ./family { Family, Worker, WorkerId }
 import ./game { Game }
 import ./weights { Niceness }
 
@@ -23,41 +23,45 @@ pub fn parse(line: [u8]) -> Order? {
   none
 }
 
-// A worker's niceness once these orders have been carried out in sequence, starting from one worker
-// at
-// 0. A worker ignores an order to be less polite, and Linux gives a child its parent's niceness.
-spec fn niceness_under(orders: [Order], id: Int) -> Int {
-  order = orders.last() else return 0
+// The parent and niceness of a worker's process after these orders, or none if they never start it.
+// A worker ignores an order to be less polite, and Linux gives a child its parent's niceness.
+spec fn process_under(orders: [Order], id: Int) -> (WorkerId?, Int)? {
+  order = orders.last() else return if id == 0 { (none, 0) } else { none }
   earlier = orders[..orders.size - 1]
   match order {
-    :be_polite(worker, niceness) if worker == id => max(niceness_under(earlier, id), niceness)
-    :have_child(parent, child) if child == id => niceness_under(earlier, parent)
-    else => niceness_under(earlier, id)
+    :be_polite(worker, niceness) if worker == id => {
+      (parent, before) = try process_under(earlier, id)
+      (parent, max(before, niceness))
+    }
+    :have_child(parent, child) if child == id => (parent, (try process_under(earlier, parent)).1)
+    else => process_under(earlier, id)
   }
+}
+
+// The orders give this worker a process, with its parent and its niceness.
+spec fn lead_to(orders: [Order], id: Int, worker: Worker) -> Bool {
+  process_under(orders, id) is some((parent, niceness))
+    and parent == worker.parent()
+    and niceness == worker.niceness
 }
 
 // Returns the orders that turn one fresh worker into this game's family. A move only adds to the
 // end of the list. No order gives a newborn its niceness, since Linux sees to that.
 pub fn for_game(game: Game) -> List<Order> {
-  claim every id, worker in game.family.workers { niceness_under(result, id) == worker.niceness }
+  claim every id, worker in game.family.workers { lead_to(result, id, worker) }
 
   var replay = Game.new(game.puzzle), orders = List<Order>()
   add_births(edit orders, 1, replay.family)
   for turn, move in game.played {
     invariant identical(replay.puzzle, game.puzzle) and replay.played == game.played[..turn]
-    invariant every id, worker in replay.family.workers {
-      niceness_under(orders, id) == worker.niceness
-    }
+    invariant every id, worker in replay.family.workers { lead_to(orders, id, worker) }
 
     before = copy replay.family
     replay.play(move) catch refusal { panic("{refusal.message}") }
     for id, worker in before.workers {
-      invariant every told in 0..id {
-        niceness_under(orders, told) == replay.family.workers[told].niceness
-      }
-
+      invariant every told in 0..id { lead_to(orders, told, replay.family.workers[told]) }
       invariant every untold in id..before.workers.size {
-        niceness_under(orders, untold) == before.workers[untold].niceness
+        lead_to(orders, untold, before.workers[untold])
       }
 
       niceness = replay.family.workers[id].niceness
@@ -74,13 +78,13 @@ fn add_births(edit orders: List<Order>, first: WorkerId, members: Family) {
   proved require 1 <= first <= members.workers.size
   proved require every id, worker in members.workers {
     if id < first {
-      niceness_under(orders, id) == worker.niceness
+      lead_to(orders, id, worker)
     } else {
       worker.parent() is some(parent) and members.workers[parent].niceness == worker.niceness
     }
   }
 
-  claim every id, worker in members.workers { niceness_under(orders, id) == worker.niceness }
+  claim every id, worker in members.workers { lead_to(orders, id, worker) }
 
   for child in first..members.size() {
     parent = members.workers[child].parent() else panic("only the first worker has no parent")

@@ -14,6 +14,11 @@ pub spec fn is_alive(puzzle: Puzzle, moves_made: Int, id: Int) -> Bool {
     or (birth_of(puzzle, id) is some(birth) and birth.after_move <= moves_made)
 }
 
+pub spec fn parent_of(puzzle: Puzzle, id: Int) -> WorkerId? {
+  if puzzle.founders.workers.get(id) is some(founder) { return founder.ancestors.last() }
+  birth_of(puzzle, id)?.parent
+}
+
 pub spec fn descends_from(puzzle: Puzzle, id: Int, elder: WorkerId) -> Bool {
   decreases id
 
