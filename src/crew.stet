@@ -45,6 +45,9 @@ pub fn Crew.follow(edit self, attempt: Int, game: Game) {
     last Process.cpus returned allowed and allowed.last() is some(cpu) and options.cpus == [cpu]
   }
 
+  // It starts at niceness 0, as the game's first worker does.
+  claim before exec.start(_, options) { options.priority == 0 }
+
   if @attempt != attempt {
     @dismiss()
     @attempt = attempt

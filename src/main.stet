@@ -14,7 +14,7 @@ import ./levels { LevelNumber }
 import ./view
 import ./worker
 
-// The program only ever sets a niceness that's above the one which it has just read.
+// A process only ever changes its own niceness to one that's above what it has just read.
 claim before ProcessControl.nice(niceness) {
   last Process.priority returned :ok(current) and niceness > current
 }

@@ -40,6 +40,9 @@ pub fn Started.stop(self) {
 
 // Works until standard input ends, which means that the parent is gone.
 pub fn run(id: WorkerId) -> u8 {
+  // A child is given no niceness or processor of its own, so it inherits both.
+  claim before exec.start(_, options) { options.priority is none and options.cpus is none }
+
   (code, _) = tasks.race(
     () => serve(id),
     () => {
@@ -62,8 +65,6 @@ fn take_orders(id: WorkerId) {
     for child in children { child.tell(order) }
     match order {
       :be_polite(who, niceness) => if who == id { raise_niceness(niceness) }
-
-      // The child is given no niceness or processor of its own, so it inherits both.
       :have_child(parent, child) => if parent == id {
         children.push(start(child, exec.Start { output: :inherit, error: :inherit }))
       }
