@@ -19,8 +19,8 @@ type Player { child: exec.Child, terminal: net.ConnId, pane: tui.Pane, state: Ap
 fn Player.start() -> Player { Player.launch("{program()} --seed 1 --level 9", "") }
 
 // Linux only lets Ctrl-Z stop a program if there's a shell that could resume it.
-fn Player.start_in_shell() -> Player {
-  Player.launch("sh -i", "unset HISTFILE; \"$PROGRAM\" --seed 1 --level 9\r")
+fn Player.start_in_shell(shell: exec.Command) -> Player {
+  Player.launch(shell, "unset HISTFILE; \"$PROGRAM\" --seed 1 --level 9\r")
 }
 
 fn Player.launch(command: exec.Command, typed: Str) -> Player {
@@ -189,6 +189,29 @@ fn restarting_mends_a_broken_family() {
   if old_pids.any(pid => is_running(pid)) { panic("an old worker is still running") }
 }
 
+fn a_killed_branch_has_no_more_children() {
+  var player = Player.start()
+
+  // Flo and Gus are due in Bea's branch, after the third and fourth moves.
+  _ = ProcessControl.signal(player.pids()[1], :kill)
+  player.wait_for("three gone", screen => screen.count("is gone") == 3)
+  player.terminal.add("\r\r\r\r")
+  player.wait_for("two who never started", screen => screen.count("never started") == 2)
+}
+
+// Root gives up the right to lower a niceness, if setpriv can arrange that. Nobody else has it.
+fn plays_without_special_rights() {
+  probe = exec.run("setpriv --bounding-set=-all --inh-caps=-all true") catch _ { return }
+  if probe.output_if_ok() is none { return }
+
+  var player = Player.start_in_shell("setpriv --bounding-set=-all --inh-caps=-all sh -i")
+  status = proc_file(player.pids()[0], "status") else panic("the first worker is gone")
+  if not status.contains("CapEff:\t0000000000000000") { panic("it still has special rights") }
+  player.solve()
+  player.state.restart()
+  player.replace_family("r")
+}
+
 // Returns once the shell has the terminal back.
 fn Player.suspend(edit self) {
   @terminal.add("\x1a")
@@ -205,7 +228,7 @@ fn check_resting(pids: [Int]) {
 }
 
 fn workers_rest_while_suspended() {
-  var player = Player.start_in_shell()
+  var player = Player.start_in_shell("sh -i")
   pids = player.pids()
   player.suspend()
   check_resting(pids)
@@ -223,7 +246,7 @@ fn workers_rest_while_suspended() {
 
 // A stopped worker can't notice that its input has ended, so something else has to kill it.
 fn nobody_outlives_a_suspended_game() {
-  var player = Player.start_in_shell()
+  var player = Player.start_in_shell("sh -i")
   pids = player.pids()
   player.suspend()
   check_resting(pids)
@@ -234,7 +257,7 @@ fn nobody_outlives_a_suspended_game() {
 type Job = foreground | suspended | background
 
 fn the_shell_gets_its_screen_back(job: Job, signal: SignalKind) {
-  var player = Player.start_in_shell()
+  var player = Player.start_in_shell("sh -i")
   pids = player.pids()
 
   // The game leads the terminal's foreground group.
@@ -285,6 +308,8 @@ fn main() {
   wins_under_outside_load()
   a_living_family_is_replaced()
   restarting_mends_a_broken_family()
+  a_killed_branch_has_no_more_children()
+  plays_without_special_rights()
   workers_rest_while_suspended()
   nobody_outlives_a_suspended_game()
   for ending in Ending.all { nobody_outlives(ending) }
