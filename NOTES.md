@@ -6,7 +6,13 @@
 - **How near is "reaching" a target?** Within half a percentage point. Linux's weights aren't exactly
   geometric, so with no margin the right gaps in niceness could lose by being one step higher overall.
 - **What if the game itself is started with a niceness above 0?** Its workers couldn't start at 0, so
-  it says so and exits.
+  it says so and exits. If an ordinary user's game is reniced later, play goes on, but each new attempt
+  has no workers and says so.
+- **What if it's started under a policy that ignores niceness, as by `chrt --idle`?** The workers
+  inherit that. The game plays as usual, but the live bars stay equal, and nothing says why. It could
+  refuse to start instead.
+- **Should a stop from outside, by SIGTSTP, rest the workers too?** Only the Ctrl-Z key does. After the
+  signal they stay busy, and the board stays on the screen, until `fg`.
 
 ## Rules that must always hold
 1. No move ever lowers a worker's niceness, in the game or in the real process, even for root.
@@ -30,7 +36,9 @@
   Measuring starts afresh when a niceness changes, or a worker comes or goes.
 - All bars are on one scale, which ends at the first multiple of 10% that holds every predicted share
   and target. A live bar that's longer is cut off there.
-- The workers run on the last processor that the game is allowed to use.
+- The workers run on the last processor that the game is allowed to use when their attempt starts.
+- A restart kills the old workers, but waits only a second or two for them. Under very heavy load, a
+  polite one may not get the processor to exit until after the new ones have started.
 - If someone else kills a worker, its branch goes with it and is shown as gone. If someone else raises
   its niceness, the game doesn't lower it again. Neither affects winning, and a restart mends both.
 - A child who's born into a killed branch is shown as "never started". So is everyone, with the reason,

@@ -39,6 +39,9 @@ It needs Linux and a terminal of 80 by 24, and no special rights. It keeps one p
 - In the game's own record of the family, no move lowers a niceness. A card adds its steps, up to 19,
   to just the chosen worker, or to that worker and its descendants. A newborn gets its parent's
   niceness.
+- Playing a move plays the selected card on the selected worker. Choosing either, or asking for a hint,
+  plays nothing, and only a new attempt takes a move back. Which key does what, and that the selected
+  move is always allowed, is only tested.
 - No card is played twice, the move limit is never passed, and a refused move changes nothing.
 - Every level starts with everyone at 0, and has one target for each worker and a card for each move.
   No two births share a move, each parent is alive by then, and each child comes after just the move
@@ -50,10 +53,12 @@ It needs Linux and a terminal of 80 by 24, and no special rights. It keeps one p
   generator gets there by the check below. The rules that this is proved against are in
   src/rulebook.stet.
 - Restarting gives the same level with nothing played. Replacing the processes is only tested.
-- The orders that the game works out for its workers, if carried out in sequence, leave each with the
-  niceness that it has in the game. Sending them and carrying them out is only tested.
-- A running worker only ever sets a niceness above the one that it has just read for itself. Starting
-  each attempt's first worker at 0, and leaving a child to inherit, is only tested.
+- The orders that the game works out for its workers, if carried out in sequence, start each one from
+  its parent and leave it with the niceness that it has in the game. That they start nobody else, that
+  a move only adds to their end, and that they're sent and carried out, is only tested.
+- A running worker only ever sets a niceness above the one that it has just read for itself.
+- When an attempt's first worker is started, it's at niceness 0, on the last processor that the game may
+  then use. A child is given neither, so that it inherits both.
 - The length that's worked out for a bar is in proportion to its share, rounded up to half a cell, and
   stops at the end of the scale. Drawing the right share at that length is only tested.
 
@@ -63,8 +68,8 @@ fails is drawn again. It's proved that no level skips this check, and that it sa
 every move is allowed and the level is then won.
 
 ## What's only tested
-- That the generator finds a level in the end, and that its solution also reaches the targets in a
-  separate model.
+- That the generator finds a level in the end, that the level isn't won before the first move, and that
+  its solution also reaches the targets in a separate model.
 - That all 20 weights are Linux's, both as recorded and as the running kernel reports them for a real
   worker.
 - That the real processes follow the game after every move: their parents, nicenesses and single
@@ -76,6 +81,7 @@ every move is allowed and the level is then won.
   while it's suspended.
 - That the shell gets its screen and cursor back after SIGTERM, SIGINT or SIGHUP, even if the game was
   suspended.
+- That it plays without special rights. The script drops root's with `setpriv`, where it can.
 - The screen, the keys, the reading of /proc, and the live shares that are worked out from it.
 
 The scripts in test/ run the real processes. They skip themselves if they're started at a niceness above
