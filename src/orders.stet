@@ -54,6 +54,8 @@ pub fn for_game(game: Game) -> List<Order> {
   add_births(edit orders, 1, replay.family)
   for turn, move in game.played {
     invariant identical(replay.puzzle, game.puzzle) and replay.played == game.played[..turn]
+
+    // The processes keep step with the replay, a move at a time.
     invariant every id, worker in replay.family.workers { lead_to(orders, id, worker) }
 
     before = copy replay.family
