@@ -67,6 +67,34 @@ test "it won't start if it's too polite itself" {
   expect Exec.calls.is_empty()
 }
 
+// The numbers that Linux gives its scheduling policies.
+table Policy  | number: Int {
+  normal      | 0
+  fifo        | 1
+  round_robin | 2
+  batch       | 3
+  idle        | 5
+}
+
+const policy_refusal = "after-you: it was started under a scheduling policy that ignores niceness, but has to start under the normal or batch policy"
+
+// The line is a real one, apart from the policy and the real-time priority before it.
+fn set_policy(number: Int, priority: u8 = 0) {
+  first =
+    "4242 (a) (b 1) R 2000 2000 1522 0 -1 4194304 101 0 0 0 0 0 0 0 20 0 1 0 36663 3133440 382"
+  middle = "18446744073709551615 9400 9500 1407 0 0 0 0 0 0 0 0 17 3"
+  line = "{first} {middle} {priority} {number} 0 0 0 9600 9700 9800 1408 1409 1409 1410 0\n"
+  Fs.files["/proc/self/stat"] = line.into_bytes()
+}
+
+test "it won't start under a policy that ignores niceness" {
+  run_as_written()
+  set_policy(each(Policy.idle, Policy.round_robin, Policy.fifo).number)
+  Stdin.after(1s, "q")
+  expect main() == 1 and Log.lines == [policy_refusal]
+  expect Exec.calls.is_empty() and Stdout.out.is_empty() and not Terminal.has_set_mode
+}
+
 test "if it's started below 0, its workers still start at 0" {
   run_as_written()
   Process.niceness = -5
