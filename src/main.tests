@@ -95,6 +95,51 @@ test "it won't start under a policy that ignores niceness" {
   expect Exec.calls.is_empty() and Stdout.out.is_empty() and not Terminal.has_set_mode
 }
 
+type AnyNiceness = Int where -20 <= it <= 19
+
+// This goes past the policies that Linux has today.
+type PolicyNumber = Int where 0 <= it <= 9
+
+test "however it's scheduled, it starts just when moves can lead to the real shares" (
+  policy: PolicyNumber,
+  priority: u8,
+  niceness: AnyNiceness,
+) {
+  run_as_written()
+  set_policy(policy, priority)
+  Process.niceness = niceness
+  Stdin.after(1s, "q")
+  code = main()
+  if niceness <= 0 and [Policy.normal.number, Policy.batch.number].has(policy) {
+    expect code == 0 and Exec.calls.size == 1
+    return
+  }
+
+  too_polite = "after-you: it was started at {niceness}, but has to start at niceness 0"
+  expect code == 1 and Log.lines == [if niceness > 0 { too_polite } else { policy_refusal }]
+  expect Exec.calls.is_empty() and Stdout.out.is_empty() and not Terminal.has_set_mode
+}
+
+test "it starts if its policy can't be found out" {
+  run_as_written()
+  set_policy(Policy.idle.number)
+  match each(0..3) {
+    0 => Fs.read.answer_next(:failed(:missing))
+    1 => Fs.read.answer_next(:failed(:denied))
+    else => Fs.files["/proc/self/stat"].truncate(90)
+  }
+
+  Stdin.after(1s, "q")
+  expect main() == 0 and Exec.calls.size == 1
+}
+
+test "a bad option is reported ahead of the policy" {
+  run_as_written()
+  set_policy(Policy.idle.number)
+  Env.arguments = ["--level=0"]
+  expect main() == 2 and not Log.lines.has(policy_refusal)
+}
+
 test "if it's started below 0, its workers still start at 0" {
   run_as_written()
   Process.niceness = -5

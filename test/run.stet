@@ -16,14 +16,16 @@ import ./machine {
 type Player { child: exec.Child, terminal: net.ConnId, pane: tui.Pane, state: App }
 
 // Starts the largest kind of level.
-fn Player.start() -> Player { Player.launch("{program()} --seed 1 --level 9", "") }
+fn Player.start() -> Player {
+  Player.launch("{program()} --seed 1 --level 9", App.new(1, 9))
+}
 
 // Linux only lets Ctrl-Z stop a program if there's a shell that could resume it.
 fn Player.start_in_shell(shell: exec.Command) -> Player {
-  Player.launch(shell, "unset HISTFILE; \"$PROGRAM\" --seed 1 --level 9\r")
+  Player.launch(shell, App.new(1, 9), "unset HISTFILE; \"$PROGRAM\" --seed 1 --level 9\r")
 }
 
-fn Player.launch(command: exec.Command, typed: Str) -> Player {
+fn Player.launch(command: exec.Command, take state: App, typed: Str = "") -> Player {
   options = exec.Start {
     input: :terminal,
     output: :terminal,
@@ -36,7 +38,7 @@ fn Player.launch(command: exec.Command, typed: Str) -> Player {
   :started(child) = exec.start(command, options) else panic("it didn't start")
   terminal = Exec.stream(child, :input) else panic("it has no terminal")
   terminal.add(typed)
-  var player = Player { child, terminal, pane: tui.Pane.new(80, 24, 0), state: App.new(1, 9) }
+  var player = Player { child, terminal, pane: tui.Pane.new(80, 24, 0), state }
   player.check_family()
   player
 }
@@ -86,6 +88,16 @@ fn Player.solve(edit self) {
   }
 
   @wait_for("a win", screen => screen.contains("Solved!"))
+}
+
+fn Player.wait_for_live_shares(edit self) {
+  level = copy @state.level
+  @wait_for("live shares near the targets", screen => {
+    level.solved_family().in_tree_order().all(id => {
+      live_percent(screen, id) is some(live)
+        and (live - F64(level.puzzle.targets[id]) / 10.0).abs() < 2.0
+    })
+  })
 }
 
 // Types keys that should replace every worker, with the family that `state` now has.
@@ -140,14 +152,7 @@ fn wins_under_outside_load() {
 
   var player = Player.start()
   player.solve()
-  level = App.new(1, 9).level
-  player.wait_for("live shares near the targets", screen => {
-    level.solved_family().in_tree_order().all(id => {
-      live_percent(screen, id) is some(live)
-        and (live - F64(level.puzzle.targets[id]) / 10.0).abs() < 2.0
-    })
-  })
-
+  player.wait_for_live_shares()
   if ticks(Exec.pid(outsider)) == 0 { panic("there was no outside load") }
   _ = exec.stop(outsider, :kill, 1s)
 }
@@ -199,10 +204,60 @@ fn a_killed_branch_has_no_more_children() {
   player.wait_for("two who never started", screen => screen.count("never started") == 2)
 }
 
+fn works_here(command: exec.Command) -> Bool {
+  probe = exec.run(command) catch _ { return false }
+  probe.output_if_ok() is not none
+}
+
+fn check_refused(command: exec.Command, message: Str) {
+  options = exec.Start {
+    input: :terminal,
+    output: :terminal,
+    error: :pipe,
+    rows: 24,
+    columns: 80,
+    input_permit: exec.any_input(),
+  }
+
+  :started(child) = exec.start(command, options) else panic("it didn't start")
+  terminal = Exec.stream(child, :input) else panic("it has no terminal")
+  errors = Exec.stream(child, :error) else panic("the errors are a pipe")
+  tasks.limit_waits(patience, () => {
+    if terminal.next() is not none { panic("it used the screen, where it should say {message}") }
+    said = (errors.next() else panic("it didn't say {message}")).utf8_lossy()
+    if said != "after-you: {message}\n" { panic("it said {said}") }
+    if exec.wait_for_end(child) is not :exited(1) { panic("it didn't exit with 1") }
+  })
+}
+
+fn plays_only_where_moves_change_the_real_shares() {
+  if not works_here("chrt --idle 0 true") { return }
+  refusal = "it was started under a scheduling policy that ignores niceness, but has to start under the normal or batch policy"
+  check_refused("chrt --idle 0 {exec.any_argument(program())} --seed 3 --level 9", refusal)
+  if works_here("chrt --rr 1 true") {
+    check_refused("chrt --rr 1 {exec.any_argument(program())} --seed 3 --level 9", refusal)
+    check_refused("chrt --fifo 1 {exec.any_argument(program())} --seed 3 --level 9", refusal)
+  }
+
+  if Process.priority() is :ok(0) {
+    check_refused(
+      "nice -n 1 chrt --idle 0 {exec.any_argument(program())}",
+      "it was started at 1, but has to start at niceness 0",
+    )
+  }
+
+  help = exec.output("chrt --idle 0 {exec.any_argument(program())} --help")
+  if not help.contains("--seed") { panic("its help was {help}") }
+
+  var player =
+    Player.launch("chrt --batch 0 {exec.any_argument(program())} --seed 1 --level 4", App.new(1, 4))
+  player.solve()
+  player.wait_for_live_shares()
+}
+
 // Root gives up the right to lower a niceness, if setpriv can arrange that. Nobody else has it.
 fn plays_without_special_rights() {
-  probe = exec.run("setpriv --bounding-set=-all --inh-caps=-all true") catch _ { return }
-  if probe.output_if_ok() is none { return }
+  if not works_here("setpriv --bounding-set=-all --inh-caps=-all true") { return }
 
   var player = Player.start_in_shell("setpriv --bounding-set=-all --inh-caps=-all sh -i")
   status = proc_file(player.pids()[0], "status") else panic("the first worker is gone")
@@ -306,6 +361,7 @@ fn main() {
   }
 
   wins_under_outside_load()
+  plays_only_where_moves_change_the_real_shares()
   a_living_family_is_replaced()
   restarting_mends_a_broken_family()
   a_killed_branch_has_no_more_children()
