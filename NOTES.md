@@ -8,9 +8,6 @@
 - **What if the game itself is started with a niceness above 0?** Its workers couldn't start at 0, so
   it says so and exits. If an ordinary user's game is reniced later, play goes on, but each new attempt
   has no workers and says so.
-- **What if it's started under a policy that ignores niceness, as by `chrt --idle`?** The workers
-  inherit that. The game plays as usual, but the live bars stay equal, and nothing says why. It could
-  refuse to start instead.
 - **Should a stop from outside, by SIGTSTP, rest the workers too?** Only the Ctrl-Z key does. After the
   signal they stay busy, and the board stays on the screen, until `fg`.
 
@@ -22,8 +19,12 @@
 4. Whether I win depends only on my moves and the weight table, never on what else the machine does.
 5. Restarting replaces all the workers, and none outlives the game, however it ends.
 6. The live bars show what real processes get, and those all compete for one processor.
+7. The game never starts under a policy in which my moves can't change the real shares.
 
 ## Other rules
+- Under any scheduling policy but normal and batch, the game says so on standard error and exits with
+  1, without starting a worker or touching the screen. `--help`, a bad option and a niceness above 0
+  are answered first. If the policy can't be found out, the game starts.
 - Every worker who's there at the start of a level has niceness 0.
 - A level can't be won until all of its children are born. Until then, predicted shares are those of
   the living workers, while targets are for the whole family.

@@ -35,6 +35,11 @@ It needs Linux and a terminal of 80 by 24, and no special rights. It keeps one p
 | n | go to the next level, after a win |
 | q | quit, and print the options that carry on from here |
 
+It has to start under the normal or batch scheduling policy, since the others ignore niceness. So it
+refuses to start under `chrt --idle`, `--rr` or `--fifo`. Only the start is checked: if the policy of
+the game or a worker is changed later, or can't be found out, the live bars may not follow your moves,
+and nothing says why.
+
 ## What's proved
 - In the game's own record of the family, no move lowers a niceness. A card adds its steps, up to 19,
   to just the chosen worker, or to that worker and its descendants. A newborn gets its parent's
@@ -59,6 +64,8 @@ It needs Linux and a terminal of 80 by 24, and no special rights. It keeps one p
 - A running worker only ever sets a niceness above the one that it has just read for itself.
 - When an attempt's first worker is started, it's at niceness 0, on the last processor that the game may
   then use. A child is given neither, so that it inherits both.
+- Play doesn't begin if the scheduling policy was found to be anything but normal or batch. Finding it
+  out, and that the game does start under those two, is only tested.
 - The length that's worked out for a bar is in proportion to its share, rounded up to half a cell, and
   stops at the end of the scale. Drawing the right share at that length is only tested.
 
@@ -85,4 +92,5 @@ every move is allowed and the level is then won.
 - The screen, the keys, the reading of /proc, and the live shares that are worked out from it.
 
 The scripts in test/ run the real processes. They skip themselves if they're started at a niceness above
-0, and so does test/kernel.stet if the kernel doesn't show weights in /proc/PID/sched.
+0. So does test/run.stet under a policy that the game refuses, and test/kernel.stet if the kernel
+doesn't show weights in /proc/PID/sched. The real policies are tried where `chrt` can set them.

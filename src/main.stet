@@ -11,6 +11,7 @@ import extra/term_ui as ui
 import ./app { App }
 import ./crew { Crew }
 import ./levels { LevelNumber }
+import ./policy
 import ./view
 import ./worker
 
@@ -63,12 +64,24 @@ fn run_on_screen(edit state: App) -> ui.Ending {
 }
 
 fn main() -> u8 {
+  // Play only begins under Linux's normal (0) or batch (3) policy, or if the policy is unknown.
+  claim before run_on_screen(_) {
+    last policy.current returned found and found is none | some(0 | 3)
+  }
+
   options = cli.read<Options>("after-you") catch e { return cli.report(e) }
   if options.worker is some(id) { return worker.run(id) }
 
   // An ordinary user can't take politeness back, even to start a level.
   if Process.priority() is :ok(niceness) and niceness > 0 {
     return io.report(1, "after-you: it was started at {niceness}, but has to start at niceness 0")
+  }
+
+  if policy.current() is some(current) and not policy.heeds_niceness(current) {
+    return io.report(
+      1,
+      "after-you: it was started under a scheduling policy that ignores niceness, but has to start under the normal or batch policy",
+    )
   }
 
   var state = App.new(options.seed else u32(Random.below(random_seeds)), options.level)

@@ -78,11 +78,11 @@ table Policy  | number: Int {
 
 const policy_refusal = "after-you: it was started under a scheduling policy that ignores niceness, but has to start under the normal or batch policy"
 
-// The line is a real one, apart from the policy and the real-time priority before it.
+// The policy is field 41 in `man proc`, just after the real-time priority.
 fn set_policy(number: Int, priority: u8 = 0) {
   first =
     "4242 (a) (b 1) R 2000 2000 1522 0 -1 4194304 101 0 0 0 0 0 0 0 20 0 1 0 36663 3133440 382"
-  middle = "18446744073709551615 9400 9500 1407 0 0 0 0 0 0 0 0 17 3"
+  middle = "18446744073709551615 9400 9500 1407 0 0 0 0 0 0 0 0 0 17 3"
   line = "{first} {middle} {priority} {number} 0 0 0 9600 9700 9800 1408 1409 1409 1410 0\n"
   Fs.files["/proc/self/stat"] = line.into_bytes()
 }

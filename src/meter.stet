@@ -9,10 +9,14 @@ pub data Stat { niceness: Int, ticks: Size, start_time: Int, has_exited: Bool }
 // /proc counts in hundredths of a second, whatever the kernel's own tick is.
 const tick = 10ms
 
-pub fn parse_stat(line: [u8]) -> Stat? {
-  // The name in parentheses can hold anything, so the fields are counted from its end.
+// The name in parentheses can hold anything, so a stat line's fields are counted from its end.
+pub fn fields_after_name(line: [u8]) -> List<[u8]>? {
   (_, rest) = line.cut_last(')')
-  fields = (try rest).words().list()
+  (try rest).words().list()
+}
+
+pub fn parse_stat(line: [u8]) -> Stat? {
+  fields = try fields_after_name(line)
   if fields.size < 20 { return none }
   Stat {
     niceness: try fields[16].to_int(),

@@ -360,6 +360,10 @@ fn main() {
     return machine.skip("the game can't be played at niceness {niceness}")
   }
 
+  if stat_field(Process.pid(), 41) is some(policy) and policy != "0" and policy != "3" {
+    return machine.skip("the game can't be played under scheduling policy {policy}")
+  }
+
   wins_under_outside_load()
   plays_only_where_moves_change_the_real_shares()
   a_living_family_is_replaced()
