@@ -2,6 +2,9 @@ import exec { FakeExec, FakeStreams, Script, Scripts }
 import system { FakeDisk }
 import tasks
 import unix { FakeProcess }
+import extra/tui { Frame }
+import ./app { App }
+import ./board
 import ./samples
 
 with Exec, Scripts = FakeExec.new(), Net = FakeStreams.new(), Process = FakeProcess.new()
@@ -76,4 +79,19 @@ test "a restart leaves a processor that the game may no longer use" {
   expect Process.cpus() == [0, 1]
   workers.follow(2, Game.new(samples.puzzle()))
   expect Exec.start_settings[1].cpus == [1] and workers.live.cpu == 1
+}
+
+// A worker's row, on the board of a level that has just Ada and her child Bea.
+fn Crew.row(self, id: WorkerId) -> Text {
+  state = App.new(1, 1)
+  var frame = Frame.new((78, board.height(state)))
+  board.draw(edit frame, state, @live)
+  copy frame.text().lines()[1 + 2 * id]
+}
+
+test "a first worker who's killed at birth isn't left starting" with Fs = FakeDisk.new() {
+  var workers = started_with(Script { code: 137 })
+  workers.listen_after(1s)
+  workers.measure(1s)
+  expect workers.row(each(0, 1)).ends_with("never started")
 }

@@ -45,10 +45,24 @@ pub fn eventually(what: Str, holds: fn() -> Bool) {
   }
 }
 
+pub fn all_pids() -> List<Int> { io.list_names("/proc").filter_map(name => name.to_int()) }
+
+// Waits for a child that isn't among `known`. It never sleeps, so as to see the child before it
+// runs.
+pub fn next_child(parent: Int, known: [Int]) -> Int {
+  deadline = Clock.monotonic() + patience
+  while Clock.monotonic() <= deadline {
+    for pid in all_pids() {
+      if not known.has(pid) and stat_field(pid, 4) == "{parent}" { return pid }
+    }
+  }
+
+  panic("{parent} had no child")
+}
+
 // Every running worker below this process, whether or not the game shows it, in order of pid.
 pub fn workers_below(ancestor: Int) -> List<Int> {
-  pids = io.list_names("/proc").filter_map(name => name.to_int())
-  pids.filter(pid => is_below(pid, ancestor) and is_worker(pid)).sorted()
+  all_pids().filter(pid => is_below(pid, ancestor) and is_worker(pid)).sorted()
 }
 
 fn is_below(pid: Int, ancestor: Int) -> Bool {

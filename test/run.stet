@@ -6,7 +6,7 @@ import unix { Process, ProcessControl, SignalKind }
 import extra/tui
 import /src/app { App }
 import /src/board
-import /src/family { Family }
+import /src/family { Card, Family, WorkerId }
 import ./machine {
   eventually, is_running, patience, proc_file, program, stat_field, ticks, workers_below,
 }
@@ -67,22 +67,26 @@ fn Player.check_family(edit self) {
   if found != @pids().sorted() { panic("it shows the workers {@pids()}, but has {found}") }
 }
 
+fn Player.play(edit self, card: Card, worker: WorkerId) {
+  while @state.worker != worker {
+    @state.choose_worker(1)
+    @terminal.add("\x1b[B")
+  }
+
+  while @state.game.puzzle.hand[@state.card] != card {
+    @state.choose_card(1)
+    @terminal.add("\x1b[C")
+  }
+
+  @state.play()
+  @terminal.add("\r")
+}
+
 // Types the level's known solution, and checks the processes after each move.
 fn Player.solve(edit self) {
   for move in copy @state.level.solution {
-    while @state.worker != move.worker {
-      @state.choose_worker(1)
-      @terminal.add("\x1b[B")
-    }
-
-    while @state.card != move.card {
-      @state.choose_card(1)
-      @terminal.add("\x1b[C")
-    }
-
     before = @pids()
-    @state.play()
-    @terminal.add("\r")
+    @play(@state.game.puzzle.hand[move.card], move.worker)
     @check_family()
     if not before.all(pid => @pids().has(pid)) { panic("a move replaced a worker") }
   }
@@ -120,8 +124,17 @@ fn pids_on(screen: Str) -> List<Int> {
   })
 }
 
+fn row_of(screen: Str, id: WorkerId) -> Text? {
+  copy try screen.lines().first_where(each => each.words().has(board.name(id)))
+}
+
+// Which of these it says of a newborn depends on whether the kill came before the greeting.
+fn is_shown_dead(screen: Str, id: WorkerId) -> Bool {
+  row_of(screen, id) is some(row) and (row.contains("is gone") or row.contains("never started"))
+}
+
 fn live_percent(screen: Str, id: Size) -> F64? {
-  line = try screen.lines().first_where(each => each.words().has(board.name(id)))
+  line = try row_of(screen, id)
   (try (try (try line.words().last()).strip_suffix("%")).to_float())
 }
 
@@ -202,6 +215,33 @@ fn a_killed_branch_has_no_more_children() {
   player.wait_for("three gone", screen => screen.count("is gone") == 3)
   player.terminal.add("\r\r\r\r")
   player.wait_for("two who never started", screen => screen.count("never started") == 2)
+}
+
+const bea = 1
+const dot = 3
+
+// Plays the first move of seed 1's level 4, and returns Dot's pid as soon as she has one.
+fn Player.catch_dot(edit self) -> Int {
+  parent = @pids()[1]
+  earlier = machine.all_pids()
+  @play(Card { reach: :one, steps: 4 }, bea)
+  machine.next_child(parent, earlier)
+}
+
+fn a_child_is_killed_at_birth() {
+  var player = Player.launch("{program()} --seed 1 --level 4", App.new(1, 4))
+  _ = ProcessControl.signal(player.catch_dot(), :kill)
+  player.wait_for("that only Dot is dead", screen => {
+    is_shown_dead(screen, dot) and [0, 1, 2].all(id => live_percent(screen, id) is not none)
+  })
+
+  player.play(Card { reach: :one, steps: 2 }, dot)
+  player.wait_for("a win", screen => screen.contains("Solved!"))
+  player.state.restart()
+  player.replace_family("r")
+  _ = player.catch_dot()
+  player.check_family()
+  player.wait_for("Dot's live bar", screen => live_percent(screen, dot) is not none)
 }
 
 fn works_here(command: exec.Command) -> Bool {
@@ -369,6 +409,7 @@ fn main() {
   a_living_family_is_replaced()
   restarting_mends_a_broken_family()
   a_killed_branch_has_no_more_children()
+  a_child_is_killed_at_birth()
   plays_without_special_rights()
   workers_rest_while_suspended()
   nobody_outlives_a_suspended_game()
