@@ -95,3 +95,90 @@ test "a first worker who's killed at birth isn't left starting" with Fs = FakeDi
   workers.measure(1s)
   expect workers.row(each(0, 1)).ends_with("never started")
 }
+
+test "a slow first worker isn't given up on because of a warning" with Fs = FakeDisk.new() {
+  var workers = started_with(Script { steps: [:stdout("a warning\n"), :read_to_end] })
+  workers.listen_after(1h)
+  expect workers.row(0).ends_with("starting")
+}
+
+test "a worker who can't be looked up isn't called gone" with Fs = FakeDisk.new() {
+  Fs.files["/proc/70/stat"] = []
+  var workers = started_with(Script { steps: [:stdout("hello 0 70\n"), :read_to_end] })
+  workers.listen_after(1s)
+  workers.measure(1s)
+  expect workers.row(0).ends_with("measuring") and workers.live.trouble is not none
+}
+
+// What can happen between two looks at a worker.
+type Event = nothing | warning | greeting | death | reaping | pid_reuse | bad_read
+type Fate = alive | zombie | reaped | replaced
+
+table fate_after(fate: Fate, event: Event) -> Fate {
+  :alive  | :death     => :zombie
+  _       | :reaping   => :reaped
+  :reaped | :pid_reuse => :replaced
+  _       | _          => fate
+}
+
+fn stat_file(pid: Int, fate: Fate) -> Text? {
+  (state, start_time) = match fate {
+    :alive => ("R", 99)
+    :zombie => ("Z", 99)
+    :reaped => return none
+    :replaced => ("R", 500)
+  }
+
+  "{pid} (exe) {state} 1 1 1 0 -1 0 0 0 0 0 0 0 0 0 20 0 1 0 {start_time} 0"
+}
+
+// FakeExec gives this to its first child.
+const first_pid = 4_000_000
+
+// The family's output, if there's one of these events each minute.
+fn output_for(events: [Event], greeting: Str) -> Script {
+  var script = Script {}, fate = Fate.alive
+  for event in events {
+    fate = fate_after(fate, event)
+    if event is :warning { script.steps.push(:stdout("a warning\n")) }
+    if event is :greeting and fate is :alive { script.steps.push(:stdout(greeting)) }
+    script.steps.push(:sleep(1m))
+  }
+
+  script
+}
+
+test "whatever happens to a worker's process, and whenever, the next look says what became of it" (
+  events: List<Event>,
+) with Fs = FakeDisk.new() {
+  run_as_written()
+  (id, pid) = (0, first_pid)
+  var workers = started_with(output_for(events, "hello {id} {pid}\n"))
+  expect workers.running is some(running) and Exec.pid(running.first.child) == first_pid
+
+  var fate = Fate.alive, has_greeted = false, was_seen_dead = false
+  for minute, event in events {
+    fate = fate_after(fate, event)
+    if event is :greeting and fate is :alive { has_greeted = true }
+    if fate is not :alive and event is not :bad_read { was_seen_dead = true }
+    Fs.files.clear()
+    if stat_file(pid, fate) is some(line) {
+      Fs.files["/proc/{pid}/stat"] = if event is :bad_read { [] } else { line.into_bytes() }
+    }
+
+    workers.listen_after(1s)
+    workers.measure(1m * minute)
+    expect workers.row(id).ends_with(match (has_greeted, was_seen_dead) {
+      (false, false) => "starting"
+      (false, true) => "never started"
+      (true, false) => "measuring"
+      (true, true) => "pid {pid} is gone"
+    })
+
+    if id == 0 {
+      expect workers.row(1).ends_with(if was_seen_dead { "never started" } else { "starting" })
+    }
+
+    _ = tasks.sleep(59s)
+  }
+}

@@ -70,6 +70,6 @@ fn is_below(pid: Int, ancestor: Int) -> Bool {
   parent == ancestor or is_below(parent, ancestor)
 }
 
-fn is_worker(pid: Int) -> Bool {
+pub fn is_worker(pid: Int) -> Bool {
   proc_file(pid, "cmdline") is some(words) and words.starts_with("after-you\0--worker\0")
 }

@@ -218,6 +218,7 @@ fn a_killed_branch_has_no_more_children() {
 }
 
 const bea = 1
+const cy = 2
 const dot = 3
 
 // Plays the first move of seed 1's level 4, and returns Dot's pid as soon as she has one.
@@ -232,7 +233,7 @@ fn a_child_is_killed_at_birth() {
   var player = Player.launch("{program()} --seed 1 --level 4", App.new(1, 4))
   _ = ProcessControl.signal(player.catch_dot(), :kill)
   player.wait_for("that only Dot is dead", screen => {
-    is_shown_dead(screen, dot) and [0, 1, 2].all(id => live_percent(screen, id) is not none)
+    is_shown_dead(screen, dot) and [0, bea, cy].all(id => live_percent(screen, id) is not none)
   })
 
   player.play(Card { reach: :one, steps: 2 }, dot)
@@ -242,6 +243,56 @@ fn a_child_is_killed_at_birth() {
   _ = player.catch_dot()
   player.check_family()
   player.wait_for("Dot's live bar", screen => live_percent(screen, dot) is not none)
+}
+
+// In seed 3's level 9, five workers are there at the start, and Flo and her child Gus come later.
+fn only_the_branch_is_lost_at_birth(victim: WorkerId) {
+  var player = Player.launch("{program()} --seed 3 --level 9", App.new(3, 9))
+  everyone = player.state.level.solved_family()
+  earlier = machine.all_pids()
+  player.state.restart()
+  player.terminal.add("r")
+  for id in [bea, cy, dot] { player.play(Card { reach: :one, steps: id }, id) }
+  player.play(Card { reach: :branch, steps: 1 }, bea)
+
+  // A process of Stet's stands between the game and its first worker.
+  tracker = machine.next_child(Exec.pid(player.child), earlier)
+  var born = List<Int>()
+  for worker in everyone.workers[..victim + 1] {
+    parent = if worker.parent() is some(id) { born[id] } else { tracker }
+    born.push(machine.next_child(parent, earlier + born))
+  }
+
+  _ = ProcessControl.signal(born[victim], :kill)
+  player.wait_for("that just worker {victim}'s branch is dead", screen => {
+    everyone.in_tree_order().all(id => {
+      is_lost = id == victim or everyone.workers[id].ancestors.has(victim)
+      if is_lost { is_shown_dead(screen, id) } else { live_percent(screen, id) is not none }
+    })
+  })
+}
+
+fn a_slow_child_is_waited_for() {
+  var player = Player.launch("{program()} --seed 1 --level 4", App.new(1, 4))
+  pid = player.catch_dot()
+  deadline = Clock.monotonic() + 5s
+
+  // Until its program is loaded, a child of Stet's undoes a stop.
+  while not machine.is_worker(pid) and Clock.monotonic() < deadline {
+    _ = ProcessControl.signal(pid, :stop)
+  }
+
+  _ = ProcessControl.signal(pid, :stop)
+  player.wait_for("five seconds of waiting", screen => {
+    if is_shown_dead(screen, dot) { panic("it gave up on Dot: {screen}") }
+    Clock.monotonic() > deadline
+  })
+
+  _ = ProcessControl.signal(pid, :cont)
+  player.check_family()
+  player.wait_for("Dot at work", screen => {
+    screen.contains("pid {pid}  nice 4") and live_percent(screen, dot) is not none
+  })
 }
 
 fn works_here(command: exec.Command) -> Bool {
@@ -410,6 +461,8 @@ fn main() {
   restarting_mends_a_broken_family()
   a_killed_branch_has_no_more_children()
   a_child_is_killed_at_birth()
+  for victim in 0..7 { only_the_branch_is_lost_at_birth(victim) }
+  a_slow_child_is_waited_for()
   plays_without_special_rights()
   workers_rest_while_suspended()
   nobody_outlives_a_suspended_game()
