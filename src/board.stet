@@ -160,13 +160,15 @@ fn draw_preview(
 fn draw_live(edit frame: Frame, row: Int, live: Live, scale: Scale, id: WorkerId, worker: Worker) {
   column = scale.live_column()
   pid = live.pids.get(id) else {
-    if live.may_start(worker) { return frame.put(column, row, "starting", faint) }
+    if live.may_start(id, worker) { return frame.put(column, row, "starting", faint) }
     return frame.put(column, row, "never started", missing_style)
   }
 
-  stat =
-    live.meter.latest(id) else return frame.put(column, row, "pid {pid} is gone", missing_style)
+  if live.lost.has(id) {
+    return frame.put(column, row, "pid {pid} is gone", missing_style)
+  }
 
+  stat = live.meter.latest(id) else return frame.put(column, row, "measuring", faint)
   frame.put(column, row + 1, "pid {pid}  nice {stat.niceness}", faint)
   usage = live.meter.usage() else return frame.put(column, row, "measuring", faint)
   draw_bar(edit frame, column, row, scale, usage.shares[id], :lower, live_color)

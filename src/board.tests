@@ -132,6 +132,7 @@ fn Processes.kill(edit self, members: Family, victim: WorkerId) {
 
 fn Processes.as_seen(self) -> Live {
   var live = Live { cpu: 3, pids: Map.of(@started.keys(), id => (id, 70 + Int(id))) }
+  live.lost = @started.difference(@running)
   stat = Stat { niceness: 0, ticks: 0, start_time: 1, has_exited: false }
   live.meter.record(0s, Map.of(@running.keys(), id => (id, stat)))
   live

@@ -11,14 +11,22 @@ import ./meter { Meter, Stat }
 import ./orders
 import ./worker { Started }
 
-// The workers of one attempt. They all print to `output`.
-type Running { first: Started, output: net.ConnId, lines: LineReader, orders_sent: Size = 0 }
+// The workers of one attempt. They all print to `output`. `watched` has every pid that's known,
+// even if its worker hasn't said hello.
+type Running {
+  first: Started,
+  output: net.ConnId,
+  lines: LineReader,
+  watched: Map<WorkerId, Int>,
+  orders_sent: Size = 0,
+}
 
-// What's known of the real processes. `pids` has the workers who have said hello, and `trouble` is
-// the first thing that went wrong.
+// What's known of the real processes. `pids` has the workers who have said hello, `lost` has those
+// who are known to have died or failed to start, and `trouble` is the first thing that went wrong.
 pub data Live {
   cpu: Int,
   pids: Map<WorkerId, Int> = Map(),
+  lost: Set<WorkerId> = Set(),
   meter: Meter = Meter.new(),
   trouble: Text? = none,
 }
@@ -29,9 +37,8 @@ fn Live.new() -> Live {
 }
 
 // Whether a worker who hasn't said hello may yet do so. It takes its ancestors to start it.
-pub fn Live.may_start(self, awaited: Worker) -> Bool {
-  if @pids.is_empty() { return @trouble is none }
-  not awaited.ancestors.any(id => @pids.has(id) and @meter.latest(id) is none)
+pub fn Live.may_start(self, id: WorkerId, awaited: Worker) -> Bool {
+  not @lost.has(id) and not awaited.ancestors.any(ancestor => @lost.has(ancestor))
 }
 
 pub type Crew { pub readonly live: Live, attempt: Int? = none, running: Running? = none }
@@ -54,6 +61,7 @@ pub fn Crew.follow(edit self, attempt: Int, game: Game) {
     @live = Live.new()
     @running = start_first(@live.cpu) catch e {
       @live.trouble = "{e}"
+      @live.lost.add(0)
       none
     }
   }
@@ -77,7 +85,8 @@ fn start_first(cpu: Int) -> Running? {
 
   first = worker.start(0, options)
   output = Exec.stream(first.child, :output) else panic("the output is a pipe")
-  Running { first, output, lines: LineReader.new(system.no_limit) }
+  watched = Map.of_pairs([(WorkerId(0), first.pid())])
+  Running { first, output, lines: LineReader.new(system.no_limit), watched }
 }
 
 // Takes in what the workers have printed so far.
@@ -90,6 +99,7 @@ pub fn Crew.listen(edit self) {
   }) {
     line = running.lines.line()
     if orders.parse_greeting(line) is some(greeting) {
+      running.watched[greeting.worker] = greeting.pid
       @live.pids[greeting.worker] = greeting.pid
     } else if @live.trouble is none {
       @live.trouble = line.utf8_lossy()
@@ -99,17 +109,23 @@ pub fn Crew.listen(edit self) {
 
 // Looks up each worker in /proc. `time` is counted from any fixed moment.
 pub fn Crew.measure(edit self, time: Duration) {
+  running = @running else return
   var found = Map<WorkerId, Stat>()
-  for id, pid in @live.pids {
+  for id, pid in running.watched {
+    if @live.lost.has(id) { continue }  // Its pid may be someone else's by now.
     stat = meter.read_stat(pid) catch e {
       if @live.trouble is none { @live.trouble = "{e}" }
       continue
     }
 
-    if stat is some(known) { found[id] = known }
+    if stat is some(known) { found[id] = known } else { @live.lost.add(id) }
   }
 
+  // The meter leaves out a zombie, or a stranger with a worker's pid.
   @live.meter.record(time, found)
+  for id, _ in found {
+    if @live.meter.latest(id) is none { @live.lost.add(id) }
+  }
 }
 
 // The workers have a process group of their own, so suspending the game doesn't stop them.

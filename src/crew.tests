@@ -96,6 +96,10 @@ test "a first worker who's killed at birth isn't left starting" with Fs = FakeDi
   expect workers.row(each(0, 1)).ends_with("never started")
 }
 
+test "nor is one who couldn't be started" {
+  expect started_with(Script { runnable: false }).row(each(0, 1)).ends_with("never started")
+}
+
 test "a slow first worker isn't given up on because of a warning" with Fs = FakeDisk.new() {
   var workers = started_with(Script { steps: [:stdout("a warning\n"), :read_to_end] })
   workers.listen_after(1h)

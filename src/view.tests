@@ -74,6 +74,7 @@ test "any keys can be pressed, on a screen of any size" (choices: List<u8>, colu
 // Ada has had these ticks in a second, and so has Bea unless she's gone.
 fn live_with(ada: Size, bea: Size?) -> Live {
   var live = Live { cpu: 3, pids: Map.of_pairs([(0, 70), (1, 71)]) }
+  if bea is none { live.lost.add(1) }
   for second in 0..=1 {
     stat = Stat { niceness: 0, ticks: second * ada, start_time: 1, has_exited: false }
     var found = Map<WorkerId, Stat>()
@@ -143,6 +144,6 @@ test "a child who's born to a killed parent isn't said to be starting" {
 }
 
 test "nor is anyone, if the first worker couldn't be started" {
-  screen = screen_after(1, "", Live { cpu: 3, trouble: "a worker didn't start" })
+  screen = screen_after(1, "", Live { cpu: 3, lost: Set.of([0]), trouble: "a worker didn't start" })
   expect screen.count("never started") == 2
 }

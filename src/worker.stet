@@ -26,6 +26,8 @@ pub fn start(id: WorkerId, options: exec.Start) -> Started {
   Started { child, input }
 }
 
+pub fn Started.pid(self) -> Int { Exec.pid(@child) }
+
 // This only fails if the worker has been killed. The game sees that in /proc, and the other workers
 // still need their orders.
 pub fn Started.tell(self, order: Order) {
