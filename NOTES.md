@@ -20,6 +20,8 @@
 5. Restarting replaces all the workers, and none outlives the game, however it ends.
 6. The live bars show what real processes get, and those all compete for one processor.
 7. The game never starts under a policy in which my moves can't change the real shares.
+8. What the board says of a worker's process comes true: one that's dead isn't "starting" for good, and
+   one that's alive is never called gone.
 
 ## Other rules
 - Under any scheduling policy but normal and batch, the game says so on standard error and exits with
@@ -42,6 +44,9 @@
   polite one may not get the processor to exit until after the new ones have started.
 - If someone else kills a worker, its branch goes with it and is shown as gone. If someone else raises
   its niceness, the game doesn't lower it again. Neither affects winning, and a restart mends both.
+- A worker is "starting" until it says hello, however long that takes. One who's killed before then is
+  "never started", within two seconds on a quiet machine, and those outside its branch carry on.
+- While a worker's entry in /proc can't be read, it's "measuring", and the reason is shown.
 - A child who's born into a killed branch is shown as "never started". So is everyone, with the reason,
   if the first worker can't be started. The level can still be played.
 - Nothing is saved.

@@ -84,6 +84,8 @@ every move is allowed and the level is then won.
   under outside load.
 - That restarting, or going on to the next level, replaces every real worker, and that they rest after
   Ctrl-Z and work again after `fg`.
+- That the board tells a dead worker from a slow one. The script kills each of seven workers at birth,
+  and holds a newborn stopped for five seconds. It doesn't time how soon a death shows.
 - That none is left after q, Ctrl-C, SIGTERM, SIGKILL or a closed terminal, or if the game is killed
   while it's suspended.
 - That the shell gets its screen and cursor back after SIGTERM, SIGINT or SIGHUP, even if the game was

@@ -98,9 +98,9 @@ pub fn Crew.listen(edit self) {
     panic("lines have no limit")
   }) {
     line = running.lines.line()
-    if orders.parse_greeting(line) is some(greeting) {
-      running.watched[greeting.worker] = greeting.pid
-      @live.pids[greeting.worker] = greeting.pid
+    if orders.parse_notice(line) is some(notice) {
+      running.watched[notice.worker] = notice.pid
+      if notice.news is :hello { @live.pids[notice.worker] = notice.pid }
     } else if @live.trouble is none {
       @live.trouble = line.utf8_lossy()
     }

@@ -7,7 +7,10 @@ import ./app { App }
 import ./board
 import ./samples
 
-with Exec, Scripts = FakeExec.new(), Net = FakeStreams.new(), Process = FakeProcess.new()
+with Exec, Scripts = FakeExec.new(),
+  Net = FakeStreams.new(),
+  Process = FakeProcess.new(),
+  Fs = FakeDisk.new()
 
 fn started_with(script: Script) -> Crew {
   Exec.register("/proc/self/exe", script)
@@ -45,6 +48,12 @@ test "greetings are collected as they arrive, and forgotten at a restart" {
   expect workers.live.pids.is_empty() and Exec.calls.size == 2
 }
 
+test "a child may say hello before its parent tells of its birth" {
+  var workers = started_with(Script { steps: [:stdout("hello 1 71\nborn 1 71\n"), :read_to_end] })
+  workers.listen_after(1s)
+  expect workers.live.pids.values() == [71] and workers.live.trouble is none
+}
+
 test "a worker's complaint is kept" {
   var workers = started_with(Script { steps: [:stdout("worker 0: no luck\nmore\n")], code: 1 })
   workers.listen_after(1s)
@@ -64,7 +73,7 @@ test "a restart kills the whole tree, and forgets its trouble" {
   expect Exec.signals.has(:kill) and workers.live.trouble is none
 }
 
-test "the workers who have said hello are looked up in /proc" with Fs = FakeDisk.new() {
+test "the workers who have said hello are looked up in /proc" {
   Fs.files["/proc/70/stat"] = copy "70 (exe) R 1 1 1 0 -1 0 0 0 0 0 40 2 0 0 23 3 1 0 99 0".bytes
   var workers = started_with(Script { steps: [:stdout("hello 0 70\nhello 1 71\n"), :read_to_end] })
   workers.listen_after(1s)
@@ -89,7 +98,7 @@ fn Crew.row(self, id: WorkerId) -> Text {
   copy frame.text().lines()[1 + 2 * id]
 }
 
-test "a first worker who's killed at birth isn't left starting" with Fs = FakeDisk.new() {
+test "a first worker who's killed at birth isn't left starting" {
   var workers = started_with(Script { code: 137 })
   workers.listen_after(1s)
   workers.measure(1s)
@@ -100,13 +109,13 @@ test "nor is one who couldn't be started" {
   expect started_with(Script { runnable: false }).row(each(0, 1)).ends_with("never started")
 }
 
-test "a slow first worker isn't given up on because of a warning" with Fs = FakeDisk.new() {
+test "a slow first worker isn't given up on because of a warning" {
   var workers = started_with(Script { steps: [:stdout("a warning\n"), :read_to_end] })
   workers.listen_after(1h)
   expect workers.row(0).ends_with("starting")
 }
 
-test "a worker who can't be looked up isn't called gone" with Fs = FakeDisk.new() {
+test "a worker who can't be looked up isn't called gone" {
   Fs.files["/proc/70/stat"] = []
   var workers = started_with(Script { steps: [:stdout("hello 0 70\n"), :read_to_end] })
   workers.listen_after(1s)
@@ -125,27 +134,29 @@ table fate_after(fate: Fate, event: Event) -> Fate {
   _       | _          => fate
 }
 
-fn stat_file(pid: Int, fate: Fate) -> Text? {
+fn put_in_proc(pid: Int, fate: Fate) {
   (state, start_time) = match fate {
     :alive => ("R", 99)
     :zombie => ("Z", 99)
-    :reaped => return none
+    :reaped => return
     :replaced => ("R", 500)
   }
 
-  "{pid} (exe) {state} 1 1 1 0 -1 0 0 0 0 0 0 0 0 0 20 0 1 0 {start_time} 0"
+  line = "{pid} (exe) {state} 1 1 1 0 -1 0 0 0 0 0 0 0 0 0 20 0 1 0 {start_time} 0"
+  Fs.files["/proc/{pid}/stat"] = line.into_bytes()
 }
 
 // FakeExec gives this to its first child.
 const first_pid = 4_000_000
 
 // The family's output, if there's one of these events each minute.
-fn output_for(events: [Event], greeting: Str) -> Script {
+fn output_for(events: [Event], id: WorkerId, pid: Int) -> Script {
   var script = Script {}, fate = Fate.alive
+  if id > 0 { script.steps.push(:stdout("born {id} {pid}\n")) }
   for event in events {
     fate = fate_after(fate, event)
     if event is :warning { script.steps.push(:stdout("a warning\n")) }
-    if event is :greeting and fate is :alive { script.steps.push(:stdout(greeting)) }
+    if event is :greeting and fate is :alive { script.steps.push(:stdout("hello {id} {pid}\n")) }
     script.steps.push(:sleep(1m))
   }
 
@@ -154,10 +165,10 @@ fn output_for(events: [Event], greeting: Str) -> Script {
 
 test "whatever happens to a worker's process, and whenever, the next look says what became of it" (
   events: List<Event>,
-) with Fs = FakeDisk.new() {
+) {
   run_as_written()
-  (id, pid) = (0, first_pid)
-  var workers = started_with(output_for(events, "hello {id} {pid}\n"))
+  (id, pid) = each((0, first_pid), (1, 71))
+  var workers = started_with(output_for(events, id, pid))
   expect workers.running is some(running) and Exec.pid(running.first.child) == first_pid
 
   var fate = Fate.alive, has_greeted = false, was_seen_dead = false
@@ -166,9 +177,9 @@ test "whatever happens to a worker's process, and whenever, the next look says w
     if event is :greeting and fate is :alive { has_greeted = true }
     if fate is not :alive and event is not :bad_read { was_seen_dead = true }
     Fs.files.clear()
-    if stat_file(pid, fate) is some(line) {
-      Fs.files["/proc/{pid}/stat"] = if event is :bad_read { [] } else { line.into_bytes() }
-    }
+    if id > 0 { put_in_proc(first_pid, :alive) }
+    put_in_proc(pid, fate)
+    if event is :bad_read { Fs.files["/proc/{pid}/stat"] = [] }
 
     workers.listen_after(1s)
     workers.measure(1m * minute)

@@ -94,13 +94,17 @@ fn add_births(edit orders: List<Order>, first: WorkerId, members: Family) {
   }
 }
 
-// A worker says this once, as it starts. Anything else that it prints is a complaint.
-pub data Greeting { worker: WorkerId, pid: Int }
+// A parent says that its child is born, and the child says hello once it runs. Either may come
+// first.
+pub type News = born | hello
 
-pub fn Greeting.line(self) -> Text { "hello {@worker} {@pid}\n" }
+// Anything else that a worker prints is a complaint.
+pub data Notice { news: News, worker: WorkerId, pid: Int }
 
-pub fn parse_greeting(line: [u8]) -> Greeting? {
+pub fn Notice.line(self) -> Text { "{@news.name} {@worker} {@pid}\n" }
+
+pub fn parse_notice(line: [u8]) -> Notice? {
   [verb, worker, pid] = line.words().list() else return none
-  if verb != "hello" { return none }
-  Greeting { worker: try WorkerId.of(try worker.to_int()), pid: try pid.to_int() }
+  news = try News.from_name(try verb.utf8())
+  Notice { news, worker: try WorkerId.of(try worker.to_int()), pid: try pid.to_int() }
 }

@@ -4,13 +4,11 @@ import ./samples
 
 test "an order reads back" (order: Order) { expect parse(order.line()) == order }
 
-test "a greeting reads back" (greeting: Greeting) {
-  expect parse_greeting(greeting.line()) == greeting
-}
+test "a notice reads back" (notice: Notice) { expect parse_notice(notice.line()) == notice }
 
 test "anything else is rejected" {
   line = each("", "nice 1", "nice 1 20", "nice 1 -1", "nice -1 1", "child 0 x", "rude 1 1")
-  expect parse(line) is none and parse_greeting(line) is none
+  expect parse(line) is none and parse_notice(line) is none
 }
 
 test "a child's birth comes between its parent's steps" {

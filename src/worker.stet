@@ -7,7 +7,7 @@ import net
 import tasks
 import unix { Process, ProcessControl }
 import ./family { WorkerId }
-import ./orders { Greeting, Order }
+import ./orders { Notice, Order }
 import ./weights { Niceness }
 
 // A worker that this process has started. Dropping it kills that worker.
@@ -60,7 +60,7 @@ fn serve(id: WorkerId) -> u8 {
 }
 
 fn take_orders(id: WorkerId) {
-  io.write_stdout(Greeting { worker: id, pid: Process.pid() }.line())
+  io.write_stdout(Notice { news: :hello, worker: id, pid: Process.pid() }.line())
   var children = List<Started>()
   io.each_stdin_line(line => {
     order = orders.parse(line) else fail error.other("that isn't an order")
@@ -68,7 +68,11 @@ fn take_orders(id: WorkerId) {
     match order {
       :be_polite(who, niceness) => if who == id { raise_niceness(niceness) }
       :have_child(parent, child) => if parent == id {
-        children.push(start(child, exec.Start { output: :inherit, error: :inherit }))
+        newborn = start(child, exec.Start { output: :inherit, error: :inherit })
+
+        // The child may be killed before it can give its own pid.
+        io.write_stdout(Notice { news: :born, worker: child, pid: newborn.pid() }.line())
+        children.push(newborn)
       }
     }
   })

@@ -30,6 +30,13 @@ test "a child is left to inherit its niceness, and hears the orders that follow 
   expect Exec.stdin_of(0) == "nice 1 5\nchild 1 2\n"
 }
 
+test "it gives the game the pid of a child who never says a word" {
+  Exec.register("/proc/self/exe", Script { code: 137 })
+  Exec.pid.answer_next(71)
+  Stdin.after(1s, "child 0 1\n")
+  expect serve(0) == 0 and Stdout.out == "hello 0 4242\nborn 1 71\n"
+}
+
 test "it carries on after a child has died" {
   Exec.register("/proc/self/exe", Script { code: 137 })
   Stdin.after(1s, "child 0 1\n")
