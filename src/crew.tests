@@ -115,6 +115,20 @@ test "a slow first worker isn't given up on because of a warning" {
   expect workers.row(0).ends_with("starting")
 }
 
+test "nor because its launch timed out, however many times" {
+  run_as_written()
+  for _ in 0..each(1..=3) { Exec.spawn.answer_next(:timed_out) }
+  workers = started_with(Script { steps: [:read_to_end] })
+  expect workers.row(0).ends_with("starting") and workers.live.trouble is none
+}
+
+test "but a launch that Linux refuses isn't tried again" {
+  run_as_written()
+  Exec.spawn.answer_next(:failed(:busy))
+  workers = started_with(Script { steps: [:read_to_end] })
+  expect workers.row(0).ends_with("never started") and workers.live.trouble is not none
+}
+
 test "a worker who can't be looked up isn't called gone" {
   Fs.files["/proc/70/stat"] = []
   var workers = started_with(Script { steps: [:stdout("hello 0 70\n"), :read_to_end] })
