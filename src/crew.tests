@@ -117,7 +117,13 @@ test "a slow first worker isn't given up on because of a warning" {
 
 test "nor because its launch timed out, however many times" {
   run_as_written()
-  for _ in 0..each(1..=3) { Exec.spawn.answer_next(:timed_out) }
+  now = Clock.monotonic()
+  for launch in 0..each(1..=3) {
+    // A scripted timeout takes no time, so the clock is scripted too.
+    Exec.spawn.answer_next(:timed_out)
+    for count in [launch, launch + 1] { Clock.monotonic.answer_next(now + 30s * count) }
+  }
+
   workers = started_with(Script { steps: [:read_to_end] })
   expect workers.row(0).ends_with("starting") and workers.live.trouble is none
 }

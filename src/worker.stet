@@ -13,17 +13,24 @@ import ./weights { Niceness }
 // A worker that this process has started. Dropping it kills that worker.
 pub type Started { pub child: exec.Child, input: net.ConnId }
 
-// Starts another copy of this program as a worker.
+// exec.start gives up after this long, with the same :busy as when Linux refuses a new process.
+const launch_limit = 30s
+
+// Starts another copy of this program as a worker, however long that takes.
 pub fn start(id: WorkerId, options: exec.Start) -> Started {
   piped = exec.Start { ..options, input: :pipe, input_permit: exec.any_input(), argv0: "after-you" }
-  child = match exec.start("/proc/self/exe --worker {id}", piped) {
-    :started(started) => started
-    :not_runnable => fail error.other("this program can't be run as a worker")
-    :failed(cause) => fail error.other("a worker didn't start: {cause}")
-  }
+  loop {
+    began = Clock.monotonic()
+    child = match exec.start("/proc/self/exe --worker {id}", piped) {
+      :started(started) => started
+      :not_runnable => fail error.other("this program can't be run as a worker")
+      :failed(:busy) if Clock.monotonic() - began >= launch_limit => continue
+      :failed(cause) => fail error.other("a worker didn't start: {cause}")
+    }
 
-  input = Exec.stream(child, :input) else panic("the input is a pipe")
-  Started { child, input }
+    input = Exec.stream(child, :input) else panic("the input is a pipe")
+    return Started { child, input }
+  }
 }
 
 pub fn Started.pid(self) -> Int { Exec.pid(@child) }
