@@ -1,15 +1,7 @@
 # Notes
 
 ## Open questions about the spec
-- **Who decides when a child is born?** The spec says that moves can only make processes more
-  polite, so having a child isn't a move. A level announces its births, as in "after move 2".
-- **How near is "reaching" a target?** Within half a percentage point. Linux's weights aren't exactly
-  geometric, so with no margin the right gaps in niceness could lose by being one step higher overall.
-- **What if the game itself is started with a niceness above 0?** Its workers couldn't start at 0, so
-  it says so and exits. If an ordinary user's game is reniced later, play goes on, but each new attempt
-  has no workers and says so.
-- **Should a stop from outside, by SIGTSTP, rest the workers too?** Only the Ctrl-Z key does. After the
-  signal they stay busy, and the board stays on the screen, until `fg`.
+None.
 
 ## Rules that must always hold
 1. No move ever lowers a worker's niceness, in the game or in the real process, even for root.
@@ -24,10 +16,14 @@
    one that's alive is never called gone.
 
 ## Other rules
+- The game refuses to start above niceness 0. If an ordinary user's game is reniced later, play goes on,
+  but each new attempt has no workers, and says so.
 - Under any scheduling policy but normal and batch, the game says so on standard error and exits with
   1, without starting a worker or touching the screen. `--help`, a bad option and a niceness above 0
   are answered first. If the policy can't be found out, the game starts.
 - Every worker who's there at the start of a level has niceness 0.
+- The level decides when a child is born, and announces it, as in "after move 2". A birth isn't a move.
+- A target is reached within half a percentage point.
 - A level can't be won until all of its children are born. Until then, predicted shares are those of
   the living workers, while targets are for the whole family.
 - A level ends as soon as it's won, even with moves left. The known solution may not be the only one,
@@ -42,6 +38,8 @@
 - The workers run on the last processor that the game is allowed to use when their attempt starts.
 - A restart kills the old workers, but waits only a second or two for them. Under very heavy load, a
   polite one may not get the processor to exit until after the new ones have started.
+- Only the Ctrl-Z key rests the workers. A stop signal from outside stops just the process that it's
+  sent to.
 - If someone else kills a worker, its branch goes with it and is shown as gone. If someone else raises
   its niceness, the game doesn't lower it again. Neither affects winning, and a restart mends both.
 - A worker is "starting" until it says hello, however long that takes. One who's killed before then is

@@ -38,7 +38,10 @@ It needs Linux and a terminal of 80 by 24, and no special rights. It keeps one p
 It has to start under the normal or batch scheduling policy, since the others ignore niceness. So it
 refuses to start under `chrt --idle`, `--rr` or `--fifo`. Only the start is checked: if the policy of
 the game or a worker is changed later, or can't be found out, the live bars may not follow your moves,
-and nothing says why.
+and nothing says why. Under `chrt --deadline` without `-R`, Linux allows it no threads, so it exits with
+102 before it can check.
+
+`top` lists the busy workers as "exe". `top -c` shows them as `after-you --worker N`.
 
 ## What's proved
 - In the game's own record of the family, no move lowers a niceness. A card adds its steps, up to 19,
