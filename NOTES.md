@@ -46,7 +46,7 @@ None.
   "never started", within two seconds on a quiet machine, and those outside its branch carry on.
 - The game waits, and takes no keys, until the first worker's program is loaded. If that isn't done in
   30 seconds, it launches another in its place.
-- While a worker's entry in /proc can't be read, it's "measuring", and the reason is shown.
+- While a started worker's entry in /proc can't be read, it's "measuring", and the reason is shown.
 - A child who's born into a killed branch is shown as "never started". So is everyone, with the reason,
   if the first worker can't be started. The level can still be played.
 - Nothing is saved.

@@ -260,7 +260,7 @@ fn only_the_branch_is_lost_at_birth(victim: WorkerId) {
   var born = List<Int>()
   for worker in everyone.workers[..victim + 1] {
     parent = if worker.parent() is some(id) { born[id] } else { tracker }
-    born.push(machine.next_child(parent, earlier + born))
+    born.push(machine.next_child(parent, (copy earlier) + (copy born)))
   }
 
   _ = ProcessControl.signal(born[victim], :kill)
