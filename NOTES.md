@@ -14,6 +14,10 @@ None.
 7. The game never starts under a policy in which my moves can't change the real shares.
 8. What the board says of a worker's process comes true: one that's dead isn't "starting" for good, and
    one that's alive is never called gone.
+9. Par is exact: some line of play wins in that many moves, and none wins in fewer.
+10. Saved stars and hints are never lost or lowered, whether by a worse replay, another game, or a kill
+    at any moment.
+11. A win's stars depend only on its moves and that level's hints.
 
 ## Other rules
 - The game refuses to start above niceness 0. If an ordinary user's game is reniced later, play goes on,
@@ -30,7 +34,11 @@ None.
   or the shortest.
 - Levels grow until the ninth, which has 7 workers and 5 moves, and then go on at that size. After
   level 4294967295 comes level 1.
-- Hints cost nothing. They outlast a restart, and always describe the solution from the first move.
+- Any level opens within a second on a quiet machine.
+- A win earns three stars if it took par moves and no hint was ever asked for on that level, one if a
+  hint has ever shown one of its moves, and otherwise two. Each level keeps its best.
+- Hints belong to their seed and level for good. They always describe the known solution from the first
+  move, even if par is lower.
 - A live share is a worker's part of what the whole family got, over at most the last 4 seconds.
   Measuring starts afresh when a niceness changes, or a worker comes or goes.
 - All bars are on one scale, which ends at the first multiple of 10% that holds every predicted share
@@ -49,4 +57,16 @@ None.
 - While a started worker's entry in /proc can't be read, it's "measuring", and the reason is shown.
 - A child who's born into a killed branch is shown as "never started". So is everyone, with the reason,
   if the first worker can't be started. The level can still be played.
-- Nothing is saved.
+- The list has levels 1 to 9 and any later one that I've opened. None is locked. The workers keep working
+  while it's open, and Enter replaces them, even on the current level.
+- Without `--seed`, the game takes the seed that any game opened last. Without `--level`, it takes that
+  seed's first unwon level from the one last opened. A hint, a win, a restart or quitting opens nothing.
+- A win, a hint or an opened level is saved by the time that the screen shows it. A run that doesn't
+  reach play writes nothing.
+- A game takes in the others' progress when it opens a level or the list, after a hint, and before it
+  scores a win. So h asks for one more hint than my screen shows, not one more than another game has.
+- Progress that can't be read, understood or written is left untouched, and the screen says why. The
+  game tries again every second and on quitting, and saves all of this run's progress once it can. A
+  level that's saved late counts as opened then.
+- A game waits at most a second for another to finish saving. After that it says that progress isn't
+  being saved, and doesn't wait again until the other has let go. It still takes in what's been saved.
