@@ -3,11 +3,14 @@
 import ./family { Family, WorkerId }
 import ./game { Game, Move }
 import ./levels { Level, LevelNumber }
+import ./par
+import ./rulebook
 
 // `attempt` counts the games that have been started, on any level. `hints` counts those asked for
 // on this one: the first gives the nicenesses to aim for, and each later one gives a move.
 pub type App {
   pub readonly level: Level,
+  pub readonly par: Size,
   pub readonly game: Game,
   pub readonly attempt: Int = 1,
   pub readonly hints: Size = 0,
@@ -16,6 +19,7 @@ pub type App {
 }
   // The puzzle in play is the one that the level's solution solves.
   claim identical(@game.puzzle, @level.puzzle)
+  claim rulebook.is_par(@level.puzzle, @par)
 
   // Workers last as long as their attempt, so within one no move is ever taken back.
   claim every method {
@@ -32,7 +36,7 @@ pub type App {
 
 pub fn App.new(seed: u32, number: LevelNumber) -> App {
   level = levels.generate(seed, number)
-  App { game: Game.new(level.puzzle), level }
+  App { game: Game.new(level.puzzle), par: par.of(level), level }
 }
 
 pub fn App.restart(edit self) {

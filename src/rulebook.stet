@@ -79,3 +79,11 @@ pub spec fn are_allowed(puzzle: Puzzle, moves: [Move]) -> Bool {
 pub spec fn solves(puzzle: Puzzle, moves: [Move]) -> Bool {
   are_allowed(puzzle, moves) and is_won_after(puzzle, moves)
 }
+
+// Some line of play wins in this many moves, and none wins in fewer.
+pub spec fn is_par(puzzle: Puzzle, count: Int) -> Bool {
+  (any line: List<Move> { solves(puzzle, line) and line.size == count })
+    and every line: List<Move> {
+      if solves(puzzle, line) { count <= line.size }
+    }
+}

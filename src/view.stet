@@ -70,6 +70,7 @@ fn title(state: App) {
     ui.label("Level {state.level.number}")
     ui.label("seed {state.level.seed}", style: faint)
     ui.spacer()
+    ui.label("par {state.par}")
     ui.label("{state.game.moves_left().with_noun("move", "moves")} left", style: bold)
   })
 }

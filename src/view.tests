@@ -28,6 +28,10 @@ test "a level shows predictions, targets, the cards and the selected move" {
   expect screen.contains("[+1 one] [+4 one]")
 }
 
+test "the title has the par, beside the moves that are left" {
+  expect screen_after(10, "").lines()[0].ends_with("par 4  5 moves left")
+}
+
 test "the right move wins, and opens the next level" {
   screen = screen_after(1, "{down}{right}\r")
   expect screen.contains("Solved!") and rows_of("Bea", screen) == "Bea 4 29.2% starting / 29.2% ✓"
