@@ -2,24 +2,35 @@
 // module knows nothing about the screen or the processes.
 import ./family { Family, WorkerId }
 import ./game { Game, Move }
-import ./levels { Level, LevelNumber }
+import ./levels { Level, LevelId, LevelNumber }
 import ./par
+import ./progress { Progress }
 import ./rulebook
+import ./stars { Stars, Win }
 
-// `attempt` counts the games that have been started, on any level. `hints` counts those asked for
-// on this one: the first gives the nicenesses to aim for, and each later one gives a move.
+// `attempt` counts the games that have been started, on any level. `win` is this attempt's, once
+// it has been scored.
 pub type App {
   pub readonly level: Level,
   pub readonly par: Size,
   pub readonly game: Game,
+  pub readonly progress: Progress,
   pub readonly attempt: Int = 1,
-  pub readonly hints: Size = 0,
+  pub readonly win: Win? = none,
   pub readonly card: Size = 0,
   pub readonly worker: WorkerId = 0,
 }
   // The puzzle in play is the one that the level's solution solves.
   claim identical(@game.puzzle, @level.puzzle)
   claim rulebook.is_par(@level.puzzle, @par)
+
+  // Only a game that's won has a score, which is for its own moves.
+  claim if @win is some(win) {
+    @game.is_won() and win.moves == @game.played.size and win.par == @par
+  }
+
+  // Nothing that the player does loses a star or a hint.
+  claim every method { @progress.includes(old @progress) }
 
   // Workers last as long as their attempt, so within one no move is ever taken back.
   claim every method {
@@ -34,35 +45,41 @@ pub type App {
     identical(@game, old @game) and @attempt == old @attempt
   }
 
-pub fn App.new(seed: u32, number: LevelNumber) -> App {
+pub fn App.new(seed: u32, number: LevelNumber, take progress: Progress = Progress.new()) -> App {
   level = levels.generate(seed, number)
-  App { game: Game.new(level.puzzle), par: par.of(level), level }
+  progress.raise(level.id())
+  App { game: Game.new(level.puzzle), par: par.of(level), level, progress }
 }
+
+// The first hint gives the nicenesses to aim for, and each later one gives a move.
+pub fn App.hints(self) -> Size { @progress.of(@level.id()).hints }
+
+pub fn App.best(self) -> Stars { @progress.of(@level.id()).stars }
 
 pub fn App.restart(edit self) {
   // It's the same level with nothing played, and a new attempt, which is what replaces the workers.
-  claim identical(@level, old @level) and @hints == old @hints
+  claim identical(@level, old @level) and identical(@progress, old @progress)
   claim @game.played.is_empty() and @attempt > old @attempt
 
   @game = Game.new(copy @level.puzzle)
   (@card, @worker) = (0, 0)
+  @win = none
   @attempt += 1
 }
 
 pub fn App.next_level(edit self) {
-  claim @level.seed == old @level.seed
-    and @level.number == (old @level).next_number()
-    and @hints == 0
+  claim @level.seed == old @level.seed and @level.number == (old @level).next_number()
+  claim every id: LevelId { @progress.of(id) == (old @progress).of(id) }
   claim @game.played.is_empty() and @attempt > old @attempt
 
-  self = App { ..App.new(@level.seed, @level.next_number()), attempt: @attempt + 1 }
+  self = App { ..App.new(@level.seed, @level.next_number(), @progress), attempt: @attempt + 1 }
 }
 
 pub fn App.ask_for_hint(edit self) {
-  if @hints <= @level.solution.size { @hints += 1 }
+  if @hints() <= @level.solution.size { @progress.raise(@level.id(), hints: @hints() + 1) }
 }
 
-pub fn App.hinted_moves(self) -> [Move] { @level.solution.first_items(max(@hints - 1, 0)) }
+pub fn App.hinted_moves(self) -> [Move] { @level.solution.first_items(max(@hints() - 1, 0)) }
 
 // Moves the selection up or down the family tree, and around its ends.
 pub fn App.choose_worker(edit self, step: Int) {
@@ -99,6 +116,15 @@ pub fn App.play(edit self) {
   if @game.status() is not :playing { return }
   @game.play(@selected_move()) catch refusal { panic("{refusal.message}") }
   @choose_card(1)
+  @score_win()
+}
+
+// A win is scored just once, so a later hint can't change what it earned.
+fn App.score_win(edit self) {
+  if @win is not none or not @game.is_won() { return }
+  win = Win { moves: @game.played.size, par: @par, hints: @hints() }
+  @progress.raise(@level.id(), stars: win.stars())
+  @win = win
 }
 
 // The family as the selected move would leave it, with any child who's then born.

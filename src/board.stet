@@ -75,7 +75,7 @@ pub fn draw(edit frame: Frame, state: App, live: Live) {
   for position, id in everyone.in_tree_order() {
     row = 1 + 2 * position
     draw_name(edit frame, row, state, everyone, id)
-    if state.hints > 0 {
+    if state.hints() > 0 {
       aim = "aim {everyone.workers[id].niceness}"
       frame.put(niceness_column + 1, row + 1, aim, Style { color: target_color })
     }

@@ -8,6 +8,8 @@ const highest_level = 4_294_967_295
 
 pub type LevelNumber = Int where 1 <= it <= highest_level
 
+pub data LevelId { seed: u32, number: LevelNumber }
+
 pub type Level {
   pub readonly seed: u32,
   pub readonly number: LevelNumber,
@@ -16,6 +18,8 @@ pub type Level {
 }
   claim @puzzle.is_solved_by(@solution)
   claim rulebook.solves(@puzzle, @solution) and @solution.size <= @puzzle.move_limit
+
+pub fn Level.id(self) -> LevelId { LevelId { seed: @seed, number: @number } }
 
 pub fn Level.next_number(self) -> LevelNumber {
   // Every level leads to one that the player can ask for.

@@ -5,6 +5,7 @@ import ./app { App }
 import ./board
 import ./crew { Live }
 import ./family { Card }
+import ./stars { Win }
 
 const columns_needed = 80
 const rows_around_board = 9
@@ -29,7 +30,8 @@ pub fn show(edit state: App, live: Live) {
 fn page(state: App, live: Live) {
   ui.column(height: :fill, padding: (1, 0), () => {
     title(state)
-    ui.column(gap: 1, padding: (0, 1), () => {
+    ui.label("")
+    ui.column(gap: 1, () => {
       ui.canvas(
         height: :fixed(board.height(state)),
         (edit frame) => board.draw(edit frame, state, live),
@@ -37,7 +39,9 @@ fn page(state: App, live: Live) {
       hand(state)
     })
 
+    stars_at_stake(state)
     message(state)
+    if state.win is some(win) { ui.label(verdict(win), style: Style { color: :green }) }
     ui.spacer()
     live_summary(live)
     ui.label(key_help(state), style: faint)
@@ -109,9 +113,35 @@ fn hand(state: App) {
   ui.styled_text(runs, wraps: false)
 }
 
+fn stars_at_stake(state: App) {
+  ui.row(gap: 1, () => {
+    ui.label("  Best:", style: faint)
+    ui.label("{stars.best_text(state.best())}.")
+    if state.game.status() is not :playing { return }
+
+    allowed = stars.most_allowed(state.hints())
+    ui.label("You can earn up to {stars.text(allowed)}.")
+    if stars.most_allowed(state.hints() + 1) < allowed {
+      ui.label("Pressing h would cost one.", style: Style { color: :yellow })
+    }
+  })
+}
+
+fn verdict(win: Win) -> Text {
+  earned = "You earned {stars.text(win.stars())}"
+  over_par = "it took {win.moves} moves where par is {win.par}"
+  match win.stars() {
+    3 => "{earned}."
+    1 => "{earned}: a hint has shown a move of this level."
+    _ if win.hints == 0 => "{earned}: {over_par}."
+    _ if win.moves == win.par => "{earned}: you asked for a hint on this level."
+    else => "{earned}: {over_par}, and you asked for a hint."
+  }
+}
+
 fn message(state: App) {
   match state.game.status() {
-    :playing if state.hints > 0 => ui.text(hint(state))
+    :playing if state.hints() > 0 => ui.text(hint(state))
     :playing => ui.text(tip(state.level.number))
     :won => ui.text("Solved! Everyone has their share. How very kind.", style: Style {
       color: :green,

@@ -1,14 +1,17 @@
 // A Session runs the view with no terminal.
 import ./family { WorkerId }
+import ./keys { down, long_way, right, short_way }
 import ./meter { Stat }
 
-const down = "\x1b[B"
-const right = "\x1b[C"
-
 // Returns the text on the screen after these keys are typed.
-fn screen_after(level_number: Int, keys: Str, live: Live = Live { cpu: 3 }) -> Text {
-  var state = App.new(1, level_number), session = ui.Session.new((80, 24))
-  session.send_keys(keys)
+fn screen_after(
+  level_number: Int,
+  typed: Str,
+  live: Live = Live { cpu: 3 },
+  seed: u32 = 1,
+) -> Text {
+  var state = App.new(seed, level_number), session = ui.Session.new((80, 24))
+  session.send_keys(typed)
   session.render((edit provider) => with ui.View = edit provider { show(edit state, live) }).text()
 }
 
@@ -129,6 +132,36 @@ test "hints outlast a restart, but not the level" {
 test "the longest hint fits" {
   screen = screen_after(9, "hhhhhh")
   expect screen.count("then") == 4 and not screen.contains("…") and screen.contains("q quit")
+}
+
+test "play shows the most stars that the hints allow, and warns if h would cost one" {
+  (typed, expected) = each(
+    ("", "3 stars. Pressing h would cost one."),
+    ("h", "2 stars. Pressing h would cost one."),
+    ("hr", "2 stars. Pressing h would cost one."),
+    ("hh", "1 star."),
+    ("hhhhh", "1 star."),
+  )
+  expect screen_after(4, typed).contains("Best: not won. You can earn up to {expected}\n")
+}
+
+test "a win shows what it earned and, if that's under three, why" {
+  (hints, way, expected) = each(
+    ("", short_way, "3 stars."),
+    ("", long_way, "2 stars: it took 5 moves where par is 4."),
+    ("h", short_way, "2 stars: you asked for a hint on this level."),
+    ("h", long_way, "2 stars: it took 5 moves where par is 4, and you asked for a hint."),
+    ("hh", short_way, "1 star: a hint has shown a move of this level."),
+    ("hhhhhh", long_way, "1 star: a hint has shown a move of this level."),
+  )
+  expect screen_after(9, "{hints}{way}", seed: 3).contains("You earned {expected}\n")
+}
+
+test "a level keeps its best stars through a worse replay" {
+  expect screen_after(9, "{long_way}r", seed: 3).contains("Best: 2 stars")
+  expect not screen_after(9, "{long_way}r", seed: 3).contains("You earned")
+  screen = screen_after(9, "{long_way}r{short_way}rhh{short_way}", seed: 3)
+  expect screen.contains("You earned 1 star") and screen.contains("Best: 3 stars")
 }
 
 test "it says so if the terminal is too small" {

@@ -1,0 +1,11 @@
+// Keys that several modules' tests type.
+pub const up = "\x1b[A"
+pub const down = "\x1b[B"
+pub const right = "\x1b[C"
+
+// Seed 3's level 9: +2 one on Bea, +3 one on Dot, +2 branch on Cy and +3 branch on Flo.
+pub const short_way = "{down}{right}\r{down}{down}\r{up}{right}\r{up}\r"
+
+// The same level: +3 one on Dot, +2 one on Cy, +1 one on Bea, +1 branch on Bea and +3 branch on
+// Flo.
+pub const long_way = "{up}{up}{right}{right}\r{up}\x1b[D\r{up}\x1b[D\r\r{down}{right}\r"

@@ -1,0 +1,35 @@
+// What the player has done on each level that they've opened.
+import ./levels { LevelId }
+import ./stars { Stars }
+
+// A level's best stars, and how many hints have been asked for.
+pub data Record { stars: Stars, hints: Size }
+
+const untouched = Record { stars: 0, hints: 0 }
+
+pub type Progress { pub readonly records: Map<LevelId, Record> }
+  claim every method { @includes(old self) }
+
+pub fn Progress.new() -> Progress { Progress { records: Map() } }
+
+// No level, star or hint of the other's is missing here.
+pub spec fn Progress.includes(self, other: Progress) -> Bool {
+  every id, record in other.records {
+    @records.get(id) is some(kept) and kept.stars >= record.stars and kept.hints >= record.hints
+  }
+}
+
+pub fn Progress.of(self, id: LevelId) -> Record { @records.get(id) else untouched }
+
+// Keeps the best stars and the most hints.
+pub fn Progress.raise(edit self, id: LevelId, stars: Stars = 0, hints: Size = 0) {
+  claim @records.has(id)
+  claim @of(id).stars == max((old self).of(id).stars, stars)
+  claim @of(id).hints == max((old self).of(id).hints, hints)
+  claim every other: LevelId {
+    other == id or @records.get(other) == (old @records).get(other)
+  }
+
+  before = @of(id)
+  @records[id] = Record { stars: max(before.stars, stars), hints: max(before.hints, hints) }
+}
