@@ -9,7 +9,7 @@ import ./rulebook
 import ./stars { Stars, Win }
 
 // `attempt` counts the games that have been started, on any level. `win` is this attempt's, once
-// it has been scored.
+// it has been scored. `list_selection` is none unless the level list is open.
 pub type App {
   pub readonly level: Level,
   pub readonly par: Size,
@@ -19,6 +19,7 @@ pub type App {
   pub readonly win: Win? = none,
   pub readonly card: Size = 0,
   pub readonly worker: WorkerId = 0,
+  pub readonly list_selection: LevelNumber? = none,
 }
   // The puzzle in play is the one that the level's solution solves.
   claim identical(@game.puzzle, @level.puzzle)
@@ -40,8 +41,8 @@ pub type App {
         and @game.played.starts_with(old @game.played))
   }
 
-  // Choosing a move, or asking for a hint, plays nothing.
-  claim every method except [play, restart, next_level] {
+  // Choosing a move, asking for a hint or looking at the list plays nothing.
+  claim every method except [play, restart, open, next_level] {
     identical(@game, old @game) and @attempt == old @attempt
   }
 
@@ -72,7 +73,27 @@ pub fn App.next_level(edit self) {
   claim every id: LevelId { @progress.of(id) == (old @progress).of(id) }
   claim @game.played.is_empty() and @attempt > old @attempt
 
-  self = App { ..App.new(@level.seed, @level.next_number(), @progress), attempt: @attempt + 1 }
+  @open(@level.next_number())
+}
+
+pub fn App.open(edit self, number: LevelNumber) {
+  claim @level.seed == old @level.seed and @level.number == number
+  claim every id: LevelId { @progress.of(id) == (old @progress).of(id) }
+  claim @game.played.is_empty() and @attempt > old @attempt
+
+  self = App { ..App.new(@level.seed, number, @progress), attempt: @attempt + 1 }
+}
+
+pub fn App.open_list(edit self) { @list_selection = @level.number }
+
+pub fn App.close_list(edit self) { @list_selection = none }
+
+// Moves the selection up or down the list, and around its ends.
+pub fn App.choose_level(edit self, step: Int) {
+  selected = @list_selection else return
+  numbers = @progress.listed(@level.seed)
+  at = numbers.find(selected) else panic("the selected level is listed")
+  @list_selection = numbers[(at + step).floor_mod(numbers.size)]
 }
 
 pub fn App.ask_for_hint(edit self) {

@@ -1,5 +1,5 @@
 // What the player has done on each level that they've opened.
-import ./levels { LevelId }
+import ./levels { LevelId, LevelNumber }
 import ./stars { Stars }
 
 // A level's best stars, and how many hints have been asked for.
@@ -32,4 +32,20 @@ pub fn Progress.raise(edit self, id: LevelId, stars: Stars = 0, hints: Size = 0)
 
   before = @of(id)
   @records[id] = Record { stars: max(before.stars, stars), hints: max(before.hints, hints) }
+}
+
+const always_listed = 9
+
+pub fn Progress.listed(self, seed: u32) -> List<LevelNumber> {
+  claim result.is_sorted()
+  claim every number: LevelNumber {
+    result.has(number) == (number <= 9 or @records.has(LevelId { seed, number }))
+  }
+
+  later = @records.keys().filter(id => id.seed == seed and id.number > always_listed)
+  (List.filled_by(always_listed, i => LevelNumber(i + 1)) + later.map(id => id.number)).sorted()
+}
+
+pub fn Progress.total(self, seed: u32) -> Int {
+  @records.entry_list().filter(entry => entry.key.seed == seed).sum(entry => Int(entry.value.stars))
 }

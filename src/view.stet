@@ -5,6 +5,8 @@ import ./app { App }
 import ./board
 import ./crew { Live }
 import ./family { Card }
+import ./level_list
+import ./levels { LevelNumber }
 import ./stars { Win }
 
 const columns_needed = 80
@@ -21,15 +23,48 @@ pub fn show(edit state: App, live: Live) {
       ui.text("Please make the terminal at least {columns_needed} by {rows_needed}.", style: bold)
     }
 
-    page(state, live)
+    if state.list_selection is some(selected) {
+      list_page(state, selected)
+    } else {
+      page(state, live)
+    }
   })
 
-  handle_keys(edit state)
+  if state.list_selection is some(selected) {
+    handle_list_keys(edit state, selected)
+  } else {
+    handle_keys(edit state)
+  }
+
+  if ui.is_pressed(:char('q')) { ui.quit() }
+}
+
+fn list_page(state: App, selected: LevelNumber) {
+  ui.column(height: :fill, padding: (1, 0), () => {
+    title(state, "Levels", () => {
+      ui.label("Total: {stars.text(state.progress.total(state.level.seed))}", style: bold)
+    })
+
+    ui.label("")
+    level_list.show(state, selected)
+    ui.label("↑↓ level  Enter open  l back  q quit", style: faint)
+  })
+}
+
+fn handle_list_keys(edit state: App, selected: LevelNumber) {
+  if ui.is_pressed(:up) { state.choose_level(-1) }
+  if ui.is_pressed(:down) { state.choose_level(1) }
+  if ui.is_pressed(:enter) { state.open(selected) }
+  if ui.is_pressed(:char('l')) { state.close_list() }
 }
 
 fn page(state: App, live: Live) {
   ui.column(height: :fill, padding: (1, 0), () => {
-    title(state)
+    title(state, "Level {state.level.number}", () => {
+      ui.label("par {state.par}")
+      ui.label("{state.game.moves_left().with_noun("move", "moves")} left", style: bold)
+    })
+
     ui.label("")
     ui.column(gap: 1, () => {
       ui.canvas(
@@ -57,25 +92,24 @@ fn handle_keys(edit state: App) {
   if state.game.status() is :playing and ui.is_pressed(:char('h')) { state.ask_for_hint() }
   if ui.is_pressed(:char('r')) { state.restart() }
   if state.game.is_won() and ui.is_pressed(:char('n')) { state.next_level() }
-  if ui.is_pressed(:char('q')) { ui.quit() }
+  if ui.is_pressed(:char('l')) { state.open_list() }
 }
 
 fn key_help(state: App) -> Str {
   match state.game.status() {
-    :playing => "↑↓ worker  ←→ card  Enter play  h hint  r restart  q quit"
-    :won => "n next level  r replay  q quit"
-    :out_of_moves => "r restart  q quit"
+    :playing => "↑↓ worker  ←→ card  Enter play  h hint  r restart  l levels  q quit"
+    :won => "n next level  r replay  l levels  q quit"
+    :out_of_moves => "r restart  l levels  q quit"
   }
 }
 
-fn title(state: App) {
+fn title(state: App, heading: Str, on_the_right: fn()) {
   ui.row(gap: 2, () => {
     ui.label("After You, Please", style: bold)
-    ui.label("Level {state.level.number}")
+    ui.label(heading)
     ui.label("seed {state.level.seed}", style: faint)
     ui.spacer()
-    ui.label("par {state.par}")
-    ui.label("{state.game.moves_left().with_noun("move", "moves")} left", style: bold)
+    on_the_right()
   })
 }
 

@@ -1,7 +1,9 @@
 // A Session runs the view with no terminal.
 import ./family { WorkerId }
-import ./keys { down, long_way, right, short_way }
+import ./keys { down, long_way, right, short_way, up }
+import ./levels { LevelId }
 import ./meter { Stat }
+import ./progress { Progress }
 
 // Returns the text on the screen after these keys are typed.
 fn screen_after(
@@ -183,4 +185,56 @@ test "a child who's born to a killed parent isn't said to be starting" {
 test "nor is anyone, if the first worker couldn't be started" {
   screen = screen_after(1, "", Live { cpu: 3, lost: Set.of([0]), trouble: "a worker didn't start" })
   expect screen.count("never started") == 2
+}
+
+test "the list has each level's best stars, and the seed's total" {
+  lines = screen_after(1, "{keys.level_1}n{keys.level_2}l").lines().map(line => copy line)
+  expect lines[0].ends_with("Total: 6 stars")
+  expect lines[2..12].join("\n") == """
+       Level 1  3 stars
+     ▸ Level 2  3 stars
+       Level 3  not won
+       Level 4  not won
+       Level 5  not won
+       Level 6  not won
+       Level 7  not won
+       Level 8  not won
+       Level 9  not won
+
+    """
+}
+
+test "the selection goes round the ends of the list, and Enter opens any level afresh" {
+  expect screen_after(1, "l{up}\r") == screen_after(9, "")
+  expect screen_after(12, "l{down}\r") == screen_after(1, "")
+  expect screen_after(4, "{down}\rl\r") == screen_after(4, "")
+}
+
+test "hints show again on coming back to their level" {
+  expect screen_after(4, "hhl{down}\rl{up}\r") == screen_after(4, "hh")
+}
+
+test "other keys do nothing in the list, and l returns to the attempt as it was" {
+  played = each("{down}{right}\r", keys.level_4)
+  others = "hrn {right}\t\x1b[H\x1b[F\x1b[5~\x1b[6~"
+  expect screen_after(4, "{played}l{others}") == screen_after(4, "{played}l")
+  expect screen_after(4, "{played}l{down}{others}l") == screen_after(4, played)
+}
+
+test "a long list scrolls, and keeps the selection and the total in view" {
+  numbers = List.filled_by(40, i => LevelNumber(i + 1)) + [4294967295]
+  var opened = Progress.new(), session = ui.Session.new((80, 24))
+  for number in numbers { opened.raise(LevelId { seed: 1, number }) }
+  opened.raise(LevelId { seed: 2, number: 41 }, stars: 3)
+  var state = App.new(1, 4294967295, opened)
+  session.send_keys("l")
+  for number in numbers {
+    session.send_keys(down)
+    screen = session
+      .render((edit provider) => with ui.View = edit provider { show(edit state, Live { cpu: 3 }) })
+      .text()
+
+    expect screen.contains("▸ Level {number} ") and screen.count("not won") == 21
+    expect screen.contains("Total: 0 stars") and screen.contains("q quit")
+  }
 }
