@@ -9,7 +9,9 @@ import ./rulebook
 import ./stars { Stars, Win }
 
 // `attempt` counts the games that have been started, on any level. `win` is this attempt's, once
-// it has been scored. `list_selection` is none unless the level list is open.
+// it has been scored. `list_selection` is none unless the level list is open. While `needs_sync` is
+// true, there's something that the screen mustn't show until progress has been shared with the
+// other games.
 pub type App {
   pub readonly level: Level,
   pub readonly par: Size,
@@ -20,6 +22,7 @@ pub type App {
   pub readonly card: Size = 0,
   pub readonly worker: WorkerId = 0,
   pub readonly list_selection: LevelNumber? = none,
+  pub readonly needs_sync: Bool = true,
 }
   // The puzzle in play is the one that the level's solution solves.
   claim identical(@game.puzzle, @level.puzzle)
@@ -84,7 +87,10 @@ pub fn App.open(edit self, number: LevelNumber) {
   self = App { ..App.new(@level.seed, number, @progress), attempt: @attempt + 1 }
 }
 
-pub fn App.open_list(edit self) { @list_selection = @level.number }
+pub fn App.open_list(edit self) {
+  @list_selection = @level.number
+  @needs_sync = true
+}
 
 pub fn App.close_list(edit self) { @list_selection = none }
 
@@ -98,6 +104,7 @@ pub fn App.choose_level(edit self, step: Int) {
 
 pub fn App.ask_for_hint(edit self) {
   if @hints() <= @level.solution.size { @progress.raise(@level.id(), hints: @hints() + 1) }
+  @needs_sync = true
 }
 
 pub fn App.hinted_moves(self) -> [Move] { @level.solution.first_items(max(@hints() - 1, 0)) }
@@ -137,11 +144,24 @@ pub fn App.play(edit self) {
   if @game.status() is not :playing { return }
   @game.play(@selected_move()) catch refusal { panic("{refusal.message}") }
   @choose_card(1)
-  @score_win()
+  if @game.is_won() { @needs_sync = true }
 }
 
-// A win is scored just once, so a later hint can't change what it earned.
-fn App.score_win(edit self) {
+// Takes in the other games' progress, and only then scores a win, since their hints count too.
+pub fn App.catch_up(edit self, others: Progress) {
+  claim @progress.includes(others)
+  claim @hints() == max((old self).hints(), others.of(@level.id()).hints)
+
+  // A win is scored just once, so a later hint can't change what it earned.
+  spec best_so_far = max((old self).best(), others.of((old @level).id()).stars)
+  claim if (old @win) is none and @game.is_won() {
+    @win is some(win) and win.hints == @hints() and @best() == max(best_so_far, win.stars())
+  } else {
+    @win == old @win and @best() == best_so_far
+  }
+
+  @progress.take_in(others)
+  @needs_sync = false
   if @win is not none or not @game.is_won() { return }
   win = Win { moves: @game.played.size, par: @par, hints: @hints() }
   @progress.raise(@level.id(), stars: win.stars())

@@ -12,6 +12,7 @@ import ./app { App }
 import ./crew { Crew }
 import ./levels { LevelNumber }
 import ./policy
+import ./store { Store }
 import ./view
 import ./worker
 
@@ -37,16 +38,20 @@ const time_to_stop = 5s
 
 // Takes over the terminal, runs the view until it ends, and then puts the terminal back.
 fn run_on_screen(edit state: App) -> ui.Ending {
-  var workers = Crew.new()
+  var workers = Crew.new(), saves = Store.new()
   (ending, received) = terminal.full_screen(time_to_stop, screen => with ScreenIo = screen.io() {
     ui.run_without_undo((edit provider) => with ui.View = edit provider {
+      if state.needs_sync or (saves.trouble is not none and ui.every("save again", 1s)) {
+        saves.sync(edit state)
+      }
+
       workers.follow(state.attempt, state.game)
       if ui.every("measure", 250ms) {
         workers.listen()
         workers.measure(ui.elapsed())
       }
 
-      view.show(edit state, workers.live)
+      view.show(edit state, workers.live, saves.trouble)
       if ui.is_pressed(:char('z'), mods: :ctrl) {
         workers.pause_while(() => { _ = ScreenIo.suspend() })
 
@@ -56,6 +61,7 @@ fn run_on_screen(edit state: App) -> ui.Ending {
     })
   })
 
+  if state.needs_sync or saves.trouble is not none { saves.sync(edit state) }
   workers.dismiss()
 
   // If a signal stopped the program, it exits by that signal once main has returned.

@@ -10,11 +10,11 @@ fn fake_workers() -> FakeExec {
   programs
 }
 
-with Env = FakeEnv { vars: Map(), arguments: ["--seed", "1"] },
+with Env = FakeEnv { vars: Map.of_pairs([("HOME", "/home/me")]), arguments: ["--seed", "1"] },
   Exec, Scripts = fake_workers(),
   Net = FakeStreams.new(),
   Process, ProcessControl = FakeProcess.new(),
-  Fs = FakeDisk.new(),
+  Fs, Disk, FileInfo, FileControl = FakeDisk.new(),
   Log = FakeLog.new(),
   Signals = FakeSignals.new(),
   Stdin = FakeStdin { input: [], stays_open: true },

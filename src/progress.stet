@@ -1,4 +1,5 @@
 // What the player has done on each level that they've opened.
+import json { Json }
 import ./levels { LevelId, LevelNumber }
 import ./stars { Stars }
 
@@ -9,6 +10,8 @@ const untouched = Record { stars: 0, hints: 0 }
 
 pub type Progress { pub readonly records: Map<LevelId, Record> }
   claim every method { @includes(old self) }
+
+pub Progress is Json
 
 pub fn Progress.new() -> Progress { Progress { records: Map() } }
 
@@ -32,6 +35,16 @@ pub fn Progress.raise(edit self, id: LevelId, stars: Stars = 0, hints: Size = 0)
 
   before = @of(id)
   @records[id] = Record { stars: max(before.stars, stars), hints: max(before.hints, hints) }
+}
+
+pub fn Progress.take_in(edit self, other: Progress) {
+  claim @includes(other)
+  claim every id: LevelId {
+    @of(id).stars == max((old self).of(id).stars, other.of(id).stars)
+      and @of(id).hints == max((old self).of(id).hints, other.of(id).hints)
+  }
+
+  for id, record in other.records { @raise(id, record.stars, record.hints) }
 }
 
 const always_listed = 9

@@ -16,7 +16,7 @@ const bold = Style { bold: true }
 const faint = Style { dim: true }
 
 // This runs again after every key or timer, so it changes the state only inside a handler.
-pub fn show(edit state: App, live: Live) {
+pub fn show(edit state: App, live: Live, save_trouble: Str? = none) {
   ui.with_size((columns, rows) => {
     rows_needed = board.height(state) + rows_around_board
     if columns < columns_needed or rows < rows_needed {
@@ -24,9 +24,9 @@ pub fn show(edit state: App, live: Live) {
     }
 
     if state.list_selection is some(selected) {
-      list_page(state, selected)
+      list_page(state, selected, save_trouble)
     } else {
-      page(state, live)
+      page(state, live, save_trouble)
     }
   })
 
@@ -39,13 +39,13 @@ pub fn show(edit state: App, live: Live) {
   if ui.is_pressed(:char('q')) { ui.quit() }
 }
 
-fn list_page(state: App, selected: LevelNumber) {
+fn list_page(state: App, selected: LevelNumber, save_trouble: Str?) {
   ui.column(height: :fill, padding: (1, 0), () => {
     title(state, "Levels", () => {
       ui.label("Total: {stars.text(state.progress.total(state.level.seed))}", style: bold)
     })
 
-    ui.label("")
+    save_warning(save_trouble)
     level_list.show(state, selected)
     ui.label("↑↓ level  Enter open  l back  q quit", style: faint)
   })
@@ -58,14 +58,14 @@ fn handle_list_keys(edit state: App, selected: LevelNumber) {
   if ui.is_pressed(:char('l')) { state.close_list() }
 }
 
-fn page(state: App, live: Live) {
+fn page(state: App, live: Live, save_trouble: Str?) {
   ui.column(height: :fill, padding: (1, 0), () => {
     title(state, "Level {state.level.number}", () => {
       ui.label("par {state.par}")
       ui.label("{state.game.moves_left().with_noun("move", "moves")} left", style: bold)
     })
 
-    ui.label("")
+    save_warning(save_trouble)
     ui.column(gap: 1, () => {
       ui.canvas(
         height: :fixed(board.height(state)),
@@ -111,6 +111,12 @@ fn title(state: App, heading: Str, on_the_right: fn()) {
     ui.spacer()
     on_the_right()
   })
+}
+
+// The screen has no row to spare, so this takes the blank one under the title.
+fn save_warning(trouble: Str?) {
+  reason = trouble else return ui.label("")
+  ui.label("Progress isn't being saved: {reason}", style: Style { color: :red })
 }
 
 fn live_summary(live: Live) {

@@ -14,7 +14,12 @@ fn screen_after(
 ) -> Text {
   var state = App.new(seed, level_number), session = ui.Session.new((80, 24))
   session.send_keys(typed)
-  session.render((edit provider) => with ui.View = edit provider { show(edit state, live) }).text()
+  session
+    .render((edit provider) => with ui.View = edit provider {
+      state.catch_up(Progress.new())
+      show(edit state, live)
+    })
+    .text()
 }
 
 // Returns a worker's two rows, without their bars and with one space between words.
@@ -236,5 +241,24 @@ test "a long list scrolls, and keeps the selection and the total in view" {
 
     expect screen.contains("▸ Level {number} ") and screen.count("not won") == 21
     expect screen.contains("Total: 0 stars") and screen.contains("q quit")
+  }
+}
+
+test "everything fits at once, with the longest numbers, every hint and both kinds of trouble" {
+  var state = App.new(u32.max_value(), 4294967295), session = ui.Session.new((80, 24))
+  session.send_keys("hhhhhh")
+  screen = session
+    .render((edit provider) => with ui.View = edit provider {
+      show(
+        edit state,
+        Live { cpu: 3, trouble: "no luck" },
+        "after-you/progress.json can't be understood",
+      )
+    })
+    .text()
+
+  expect screen.count("aim") == 7 and screen.count("then") == 4 and not screen.contains("…")
+  for part in ["5 moves left", "being saved: after-you/", "up to 1 star", "no luck", "q quit"] {
+    expect screen.contains(part)
   }
 }

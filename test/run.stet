@@ -15,6 +15,9 @@ import ./machine {
 // says what the real processes should be.
 type Player { child: exec.Child, terminal: net.ConnId, pane: tui.Pane, state: App }
 
+// This keeps the games away from the progress of whoever runs the script.
+fn state_home() -> exec.EnvVar { exec.EnvVar { name: "XDG_STATE_HOME", value: "state" } }
+
 // Starts the largest kind of level.
 fn Player.start() -> Player {
   Player.launch("{program()} --seed 1 --level 9", App.new(1, 9))
@@ -32,6 +35,7 @@ fn Player.launch(command: exec.Command, take state: App, typed: Str = "") -> Pla
     error: :terminal,
     rows: 24,
     columns: 80,
+    settings: [state_home()],
     input_permit: exec.any_input(),
   }
 
@@ -307,6 +311,7 @@ fn check_refused(command: exec.Command, message: Str) {
     error: :pipe,
     rows: 24,
     columns: 80,
+    settings: [state_home()],
     input_permit: exec.any_input(),
   }
 
