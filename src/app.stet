@@ -8,15 +8,16 @@ import ./progress { Progress }
 import ./rulebook
 import ./stars { Stars, Win }
 
-// `attempt` counts the games that have been started, on any level. `win` is this attempt's, once
-// it has been scored. `list_selection` is none unless the level list is open. While `needs_sync` is
-// true, there's something that the screen mustn't show until progress has been shared with the
-// other games.
+// `opened` has this run's levels, in the order that they were opened. `attempt` counts the games
+// that have been started, on any level. `win` is this attempt's, once it has been scored.
+// `list_selection` is none unless the level list is open. While `needs_sync` is true, there's
+// something that the screen mustn't show until progress has been shared with the other games.
 pub type App {
   pub readonly level: Level,
   pub readonly par: Size,
   pub readonly game: Game,
   pub readonly progress: Progress,
+  pub readonly opened: List<LevelId>,
   pub readonly attempt: Int = 1,
   pub readonly win: Win? = none,
   pub readonly card: Size = 0,
@@ -52,7 +53,7 @@ pub type App {
 pub fn App.new(seed: u32, number: LevelNumber, take progress: Progress = Progress.new()) -> App {
   level = levels.generate(seed, number)
   progress.raise(level.id())
-  App { game: Game.new(level.puzzle), par: par.of(level), level, progress }
+  App { game: Game.new(level.puzzle), par: par.of(level), opened: [level.id()], level, progress }
 }
 
 // The first hint gives the nicenesses to aim for, and each later one gives a move.
@@ -84,7 +85,8 @@ pub fn App.open(edit self, number: LevelNumber) {
   claim every id: LevelId { @progress.of(id) == (old @progress).of(id) }
   claim @game.played.is_empty() and @attempt > old @attempt
 
-  self = App { ..App.new(@level.seed, number, @progress), attempt: @attempt + 1 }
+  opened = @opened + [LevelId { seed: @level.seed, number }]
+  self = App { ..App.new(@level.seed, number, @progress), opened, attempt: @attempt + 1 }
 }
 
 pub fn App.open_list(edit self) {

@@ -26,7 +26,11 @@ pub fn Level.next_number(self) -> LevelNumber {
   claim never panics
   claim if @number < highest_level { result == @number + 1 }
 
-  if @number == highest_level { 1 } else { @number + 1 }
+  number_after(@number)
+}
+
+pub fn number_after(number: LevelNumber) -> LevelNumber {
+  if number == highest_level { 1 } else { number + 1 }
 }
 
 // `singles` and `branches` count the cards of each kind. There may be more cards than moves.

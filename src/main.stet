@@ -12,7 +12,7 @@ import ./app { App }
 import ./crew { Crew }
 import ./levels { LevelNumber }
 import ./policy
-import ./store { Store }
+import ./store { Saved, Store }
 import ./view
 import ./worker
 
@@ -23,10 +23,11 @@ claim before ProcessControl.nice(niceness) {
 
 // A puzzle: reach the target processor shares, only by making processes more polite.
 data Options {
-  level: LevelNumber = 1,  // start at this level
-  seed: u32?,              // play the levels that this seed gives, and not random ones
-  worker: u8?,             // be one of the workers (the game passes this to itself)
-}
+  level: LevelNumber?,  // start at this level, and not where you left off
+  seed: u32?,           // play the levels that this seed gives, and not those last opened
+  new: Bool,            // play a random seed that you haven't played
+  worker: u8?,          // be one of the workers (the game passes this to itself)
+} where not (new and seed is not none), "--new can't be used with --seed"
 
 Options is cli.Cli {}
 
@@ -35,6 +36,14 @@ const random_seeds = 100_000
 
 // How long the program has to finish after a signal such as SIGTERM.
 const time_to_stop = 5s
+
+fn carry_on(options: Options) -> App {
+  // The screen says why if this fails, since the first sync reads it again.
+  saved = store.load() catch _ { Saved.new() }
+  chosen = if options.new { none } else { options.seed else saved.last_seed() }
+  seed = chosen else saved.progress.unplayed_seed(u32(Random.below(random_seeds)))
+  App.new(seed, options.level else saved.level_to_carry_on(seed), saved.progress)
+}
 
 // Takes over the terminal, runs the view until it ends, and then puts the terminal back.
 fn run_on_screen(edit state: App) -> ui.Ending {
@@ -90,12 +99,11 @@ fn main() -> u8 {
     )
   }
 
-  var state = App.new(options.seed else u32(Random.below(random_seeds)), options.level)
+  var state = carry_on(options)
   ending = run_on_screen(edit state) catch e {
     return io.report(1, "after-you: can't use the terminal: {e}")
   }
 
-  // Nothing is saved, so this is the way back in.
   number = if state.game.is_won() { state.level.next_number() } else { state.level.number }
   Console.print("To carry on, pass --seed {state.level.seed} --level {number}")
 

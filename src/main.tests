@@ -3,6 +3,7 @@ import exec { FakeExec, FakeStreams, Script, Scripts }
 import sockets { FakeSignals }
 import system { FakeDisk, FakeEnv, FakeLog, FakeStdin, FakeStdout }
 import unix { FakeProcess, FakeTerminal }
+import ./keys { down, level_1, level_2, up }
 
 fn fake_workers() -> FakeExec {
   var programs = FakeExec.new()
@@ -198,4 +199,80 @@ test "a level or a seed that's out of range is refused" {
   run_as_written()
   Env.arguments = [each("--level=0", "--level=4294967296", "--seed=-1")]
   expect main() == 2 and Exec.calls.is_empty()
+}
+
+// Runs the game with these keys and then q, and returns the seed and level of its last line.
+fn ends_at(arguments: Str, typed: Str = "") -> (Int, Int) {
+  Env.arguments = arguments.words().map(word => copy word)
+  Stdin.after(1s, "{typed}q")
+  expect main() == 0
+
+  printed = Stdout.out.utf8_lossy()
+  [.., "--seed", seed, "--level", number] = printed.words().list() else panic("it didn't say")
+  (seed.to_int() else panic("no seed"), number.to_int() else panic("no level"))
+}
+
+test "it carries on with the seed last opened, at its first unwon level from the one last opened" {
+  run_as_written()
+  expect ends_at("--seed 1", "{level_1}n{level_2}l{up}\r") == (1, 1)
+  expect ends_at("") == (1, 3)
+
+  (other, number) = ends_at("--new")
+  expect other != 1 and number == 1
+  expect ends_at("--level 6") == (other, 6)
+  expect ends_at("--seed 1") == (1, 3)
+  expect ends_at("", "l{down}l") == (1, 3)
+  expect ends_at("--seed {other}") == (other, 6)
+}
+
+test "carrying on goes round from the highest level" {
+  run_as_written()
+  _ = ends_at("--seed 1", level_1)
+  expect ends_at("--level 4294967295", winning_keys(App.new(1, 4294967295))) == (1, 1)
+  expect ends_at("") == (1, 2)
+}
+
+test "--new doesn't take a seed that's been played, even if chance picks one" {
+  run_as_written()
+  for seed in [7, 8] { _ = ends_at("--seed {seed}") }
+  Random.below.answer_next(7)
+  expect ends_at("--new --level 2") == (9, 2)
+}
+
+// --help ends the whole process, so test/run.stet tries that.
+test "a run that doesn't reach play writes nothing" {
+  run_as_written()
+  (reason, code) = each((0, 2), (1, 1), (2, 1), (3, 1))
+  match reason {
+    0 => Env.arguments = ["--new", "--seed", "1"]
+    1 => Process.niceness = 1
+    2 => set_policy(Policy.idle.number)
+    else => Terminal.attached = false
+  }
+
+  expect main() == code and Fs.changes_tried == 0
+}
+
+test "q, Ctrl-C and Ctrl-Z work in the list" {
+  run_as_written()
+  (key, code) = each(("q", 0), ("\x03", 130))
+  Stdin.after(1s, "l\x1a")
+  Stdin.after(2s, key)
+  expect main() == code and Exec.signals.starts_with([:stop, :cont]) and Exec.calls.size == 1
+}
+
+test "progress that couldn't be saved is saved within a second of when it can be, or on quitting" {
+  run_as_written()
+  Fs.free_bytes = 0
+  Stdin.after(1s, level_1)
+  Stdin.after(each(5200ms, 1m), "q")
+  _ = tasks.all(main, () => {
+    _ = tasks.sleep(5100ms)
+    expect Fs.files.is_empty()
+    Fs.free_bytes = 1_000_000
+    _ = tasks.sleep(1s)
+    expect store.load().progress.total(1) == 3
+  })
+
+  expect Stdout.out.contains("Progress isn't being saved: ")
 }

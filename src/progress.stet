@@ -62,3 +62,37 @@ pub fn Progress.listed(self, seed: u32) -> List<LevelNumber> {
 pub fn Progress.total(self, seed: u32) -> Int {
   @records.entry_list().filter(entry => entry.key.seed == seed).sum(entry => Int(entry.value.stars))
 }
+
+pub fn Progress.first_unwon(self, seed: u32, from: LevelNumber) -> LevelNumber {
+  claim @of(LevelId { seed, number: result }).stars == 0
+
+  // It passes over none that's unwon, even if it goes round from the highest level to the first.
+  claim every number: LevelNumber {
+    if is_passed(number, from, result) { @of(LevelId { seed, number }).stars > 0 }
+  }
+
+  var reached = from
+  while @of(LevelId { seed, number: reached }).stars > 0 {
+    invariant every number: LevelNumber {
+      if is_passed(number, from, reached) { @of(LevelId { seed, number }).stars > 0 }
+    }
+
+    reached = levels.number_after(reached)
+  }
+
+  reached
+}
+
+spec fn is_passed(number: Int, from: Int, to: Int) -> Bool {
+  if from <= to { from <= number < to } else { number >= from or number < to }
+}
+
+// Returns the first seed from this one on of which no level has been opened.
+pub fn Progress.unplayed_seed(self, from: u32) -> u32 {
+  claim every id, _ in @records { id.seed != result }
+
+  played = Set.of(@records.keys().map(id => id.seed))
+  var seed = from
+  while played.has(seed) { seed += 1 }
+  seed
+}

@@ -4,11 +4,21 @@ import io
 import json { Json }
 import settings
 import ./app { App }
+import ./levels { LevelId, LevelNumber }
 import ./progress { Progress }
 
-data Saved { progress: Progress }
+// `last_opened` has one level for each seed, and ends with the seed that was opened last.
+pub type Saved { pub readonly progress: Progress, last_opened: List<LevelId> }
 
 Saved is Json { is_saved = true }
+
+pub fn Saved.new() -> Saved { Saved { progress: Progress.new(), last_opened: [] } }
+
+pub fn Saved.last_seed(self) -> u32? { @last_opened.last()?.seed }
+
+pub fn Saved.level_to_carry_on(self, seed: u32) -> LevelNumber {
+  @progress.first_unwon(seed, @last_opened.last_where(id => id.seed == seed)?.number else 1)
+}
 
 // Half of the two seconds for which a suspended game may hold this one up.
 const patience = 1s
@@ -25,32 +35,46 @@ fn file() -> Path { "{folder()}/progress.json" }
 
 // `contents` is none if nothing has been saved yet.
 fn decode(contents: [u8]?) -> Saved {
-  bytes = contents else return Saved { progress: Progress.new() }
+  bytes = contents else return Saved.new()
   json.decode_saved<Saved>(bytes) catch _ { fail Problem.not_understood }
 }
 
-fn load() -> Saved {
+pub fn load() -> Saved {
   decode(io.read(file())) catch io.Error { reason: :missing, .. } { decode(none) }
 }
 
 // What the file should hold once this game's progress has been added to it.
-fn updated(contents: [u8]?, progress: Progress) -> Saved {
+fn updated(contents: [u8]?, progress: Progress, opened: [LevelId]) -> Saved {
   claim if succeeds {
     result.progress.includes(decode(contents).progress) and result.progress.includes(progress)
   }
 
   var saved = decode(contents)
   saved.progress.take_in(progress)
+  for id in opened {
+    saved.last_opened.retain(earlier => earlier.seed != id.seed)
+    saved.last_opened.push(id)
+  }
+
   saved
 }
 
-fn save(progress: Progress, wait: Duration) {
+fn save(progress: Progress, opened: [LevelId], wait: Duration) {
   io.make_folders(folder())
-  io.update(file(), wait: wait, contents => json.encode(updated(contents, progress)).into_bytes())
+  io.update(
+    file(),
+    wait: wait,
+    contents => json.encode(updated(contents, progress, opened)).into_bytes(),
+  )
 }
 
 // `trouble` says why the last save failed, and `is_held_up` that it was kept out by another game.
-pub type Store { pub readonly trouble: Text? = none, is_held_up: Bool = false }
+// The opening of a level is saved just once, so that it can't overtake another game's later one.
+pub type Store {
+  pub readonly trouble: Text? = none,
+  is_held_up: Bool = false,
+  openings_saved: Size = 0,
+}
 
 pub fn Store.new() -> Store { Store {} }
 
@@ -65,7 +89,8 @@ pub fn Store.sync(edit self, edit state: App) {
     }
 
     state.catch_up(saved.progress)
-    save(state.progress, wait)
+    save(state.progress, state.opened[@openings_saved..], wait)
+    @openings_saved = state.opened.size
   } catch e {
     @is_held_up = e is io.Error { reason: :busy, .. }
     @trouble = match e {

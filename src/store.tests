@@ -160,3 +160,10 @@ test "a game that's stuck in a save holds this one up just once, and its hints s
   player.saves.sync(edit player.state)
   expect player.saves.trouble is none and on_disk(1).stars == 2 and on_disk(2).hints == 2
 }
+
+test "a hint or a win doesn't make its level the one last opened" {
+  var first = Player.start(1)
+  _ = Player.start(3)
+  first.act(each(Action.hint, Action.win, Action.list))
+  expect load().level_to_carry_on(1) == 3
+}
