@@ -143,6 +143,9 @@ pub fn App.play(edit self) {
     @game.played == before.played + [Move { card: old @card, worker: old @worker }]
   }
 
+  // A winning move asks for the sync that scores it.
+  claim if @game.is_won() and not before.is_won() { @needs_sync and @win is none }
+
   if @game.status() is not :playing { return }
   @game.play(@selected_move()) catch refusal { panic("{refusal.message}") }
   @choose_card(1)

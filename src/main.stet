@@ -21,6 +21,9 @@ claim before ProcessControl.nice(niceness) {
   last Process.priority returned :ok(current) and niceness > current
 }
 
+// Only the store writes anything. Starting a program counts as a use of files too.
+claim never uses files except [files.read, store.save, worker.start]
+
 // A puzzle: reach the target processor shares, only by making processes more polite.
 data Options {
   level: LevelNumber?,  // start at this level, and not where you left off

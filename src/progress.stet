@@ -47,7 +47,7 @@ pub fn Progress.take_in(edit self, other: Progress) {
   for id, record in other.records { @raise(id, record.stars, record.hints) }
 }
 
-const always_listed = 9
+const always_listed: List<LevelNumber> = [1, 2, 3, 4, 5, 6, 7, 8, 9]
 
 pub fn Progress.listed(self, seed: u32) -> List<LevelNumber> {
   claim result.is_sorted()
@@ -55,8 +55,17 @@ pub fn Progress.listed(self, seed: u32) -> List<LevelNumber> {
     result.has(number) == (number <= 9 or @records.has(LevelId { seed, number }))
   }
 
-  later = @records.keys().filter(id => id.seed == seed and id.number > always_listed)
-  (List.filled_by(always_listed, i => LevelNumber(i + 1)) + later.map(id => id.number)).sorted()
+  var numbers = copy always_listed
+  for id, _ in @records {
+    invariant every number: LevelNumber {
+      level = LevelId { seed, number }
+      numbers.has(number) == (number <= 9 or (@records.has(level) and not _rest.has(level)))
+    }
+
+    if id.seed == seed and not always_listed.has(id.number) { numbers.push(id.number) }
+  }
+
+  numbers.sorted()
 }
 
 pub fn Progress.total(self, seed: u32) -> Int {

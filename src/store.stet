@@ -12,6 +12,8 @@ pub type Saved { pub readonly progress: Progress, last_opened: List<LevelId> }
 
 Saved is Json { is_saved = true }
 
+claim every saved: Saved { json.decode_saved<Saved>(json.encode(saved)) == saved }
+
 pub fn Saved.new() -> Saved { Saved { progress: Progress.new(), last_opened: [] } }
 
 pub fn Saved.last_seed(self) -> u32? { @last_opened.last()?.seed }
@@ -80,6 +82,9 @@ pub fn Store.new() -> Store { Store {} }
 
 // Takes in the other games' progress, which lets a win be scored, and then saves this one's.
 pub fn Store.sync(edit self, edit state: App) {
+  claim not state.needs_sync
+  claim if @trouble is none { load returned _ and save returned _ }
+
   wait = if @is_held_up { 0s } else { patience }
   (@trouble, @is_held_up) = (none, false)
   {
