@@ -42,6 +42,8 @@ fn decode(contents: [u8]?) -> Saved {
 }
 
 pub fn load() -> Saved {
+  // Reading a named pipe would wait for ever.
+  if io.stat(file()) is some(found) and found.kind is not :file { fail io.error(file(), :not_file) }
   decode(io.read(file())) catch io.Error { reason: :missing, .. } { decode(none) }
 }
 

@@ -587,6 +587,9 @@ fn what_isnt_progress_is_left_untouched() {
     if io.read_text("state/after-you/{name}") != "not progress" { panic("{name} was changed") }
   }
 
+  io.remove("state/after-you/progress.json")
+  if works_here("mkfifo state/after-you/progress.json") { plays_without_saving() }
+
   forget_progress()
   io.save("state", "not a folder")
   plays_without_saving()
