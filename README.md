@@ -22,7 +22,8 @@ The arrows show what the selected move would do.
 It needs Linux and a terminal of 80 by 24, and no special rights. It keeps one processor busy.
 
     stet build                      # writes tmp/main
-    tmp/main                        # random levels, from the first
+    tmp/main                        # carry on, or start a random seed the first time
+    tmp/main --new                  # a random seed that you haven't played
     tmp/main --seed 1 --level 4     # the level above
 
 | Key | What it does |
@@ -33,6 +34,7 @@ It needs Linux and a terminal of 80 by 24, and no special rights. It keeps one p
 | h | give a hint: first the nicenesses to aim for, and then the solution, a move at a time |
 | r | restart the level, with new workers |
 | n | go to the next level, after a win |
+| l | open or close the list of levels, where ↑ ↓ choose one and Enter opens it |
 | q | quit, and print the options that carry on from here |
 
 It has to start under the normal or batch scheduling policy, since the others ignore niceness. So it
@@ -42,6 +44,20 @@ and nothing says why. Under `chrt --deadline` without `-R`, Linux allows it no t
 102 before it can check.
 
 `top` lists the busy workers as "exe". `top -c` shows them as `after-you --worker N`.
+
+## Stars and progress
+A level's par is the fewest moves that can win it. A win earns three stars if it took par moves and you
+never asked for a hint on that level, one if a hint has shown one of its moves, and otherwise two. Hints
+stay with their level for good, and so do its best stars. The hinted solution may be longer than par.
+
+Without `--seed`, the game takes the seed that was last opened. Without `--level`, it takes that seed's
+first unwon level, starting from the one last opened.
+
+Progress is kept in after-you/progress.json, under `$XDG_STATE_HOME` or else `~/.local/state`. Several
+games can share it at once. If it can't be read, understood or written, it's left untouched, and the
+screen says "Progress isn't being saved", with the reason. The game keeps trying, so to start afresh
+from a damaged file, move it away. A game that gets a stop signal in the middle of a save keeps the
+others from saving until it's resumed or killed. The Ctrl-Z key never does that.
 
 ## What's proved
 - In the game's own record of the family, no move lowers a niceness. A card adds its steps, up to 19,
@@ -71,6 +87,18 @@ and nothing says why. Under `chrt --deadline` without `-R`, Linux allows it no t
   out, and that the game does start under those two, is only tested.
 - The length that's worked out for a bar is in proportion to its share, rounded up to half a cell, and
   stops at the end of the scale. Drawing the right share at that length is only tested.
+- Par is exact: some line of play wins in that many moves, and none wins in fewer.
+- A win's stars follow the rule above, from just its own moves, the par and that level's hints, among
+  them any that were taken in from other games. It's scored once, and can only raise the level's best.
+- Nothing that you do in a game loses or lowers a star or a hint in its record. Taking in other progress
+  keeps just the best stars and the most hints of the two.
+- The progress that's worked out for a save has every level, star and hint that the file had, and all
+  of this game's, and reads back the same from its JSON. Only that save writes files. That it reaches
+  the disk, whatever other games or a kill do, is only tested.
+- The levels for the list are in order, and are just 1 to 9 and those of the seed that were opened.
+- The search for a level to carry on with ends at an unwon one and skips no other, and the search for a
+  new seed ends at one that isn't in the progress. Which options lead to these, and where they start, is
+  only tested.
 
 ## What's checked at run time
 Each level's solution is played through the game's rules before the level is offered, and a level that
@@ -94,7 +122,15 @@ every move is allowed and the level is then won.
 - That the shell gets its screen and cursor back after SIGTERM, SIGINT or SIGHUP, even if the game was
   suspended.
 - That it plays without special rights. The script drops root's with `setpriv`, where it can.
+- That a win or a hint is saved by the time that it shows, and that another game's hints are read before
+  a win is scored. A simulation runs three games at once through kills, disk failures and a power cut,
+  and the script kills the real game, and plays two at once.
+- That progress which can't be used is left untouched, that a game stuck in a save holds another up for
+  under two seconds, and that a run which doesn't reach play writes nothing.
 - The screen, the keys, the reading of /proc, and the live shares that are worked out from it.
+
+That a level opens within a second was only timed by hand. Over 600 seeds, the largest kind of level took
+at most 0.12 s to make, with its par.
 
 The scripts in test/ run the real processes. They skip themselves if they're started at a niceness above
 0. So does test/run.stet under a policy that the game refuses, and test/kernel.stet if the kernel
