@@ -27,6 +27,7 @@ fn shortest_win(game: Game, take known: List<Move>) -> List<Move> {
   if game.played.size + 1 >= known.size { return known }
   spec turn = game.played.size
   for card in 0..game.puzzle.hand.size {
+    // Any win that's shorter still has to go on with a move that hasn't been tried yet.
     invariant every line: List<Move> {
       if wins_from(game, line) and line.size < known.size {
         line.size > turn and line[turn].card >= card

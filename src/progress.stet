@@ -81,13 +81,7 @@ pub fn Progress.first_unwon(self, seed: u32, from: LevelNumber) -> LevelNumber {
   }
 
   var reached = from
-  while @of(LevelId { seed, number: reached }).stars > 0 {
-    invariant every number: LevelNumber {
-      if is_passed(number, from, reached) { @of(LevelId { seed, number }).stars > 0 }
-    }
-
-    reached = levels.number_after(reached)
-  }
+  while @of(LevelId { seed, number: reached }).stars > 0 { reached = levels.number_after(reached) }
 
   reached
 }
