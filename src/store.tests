@@ -86,9 +86,9 @@ test "however two games take turns, the best stars and the most hints are kept" 
 fn hint_and_win(number: SmallLevel) {
   var player = Player.start(number)
   player.act(:hint)
-  if player.saves.trouble is none { Log.line("hint {number}") }
+  if player.saves.trouble is none { Log.line("{number} hints {player.state.hints()}") }
   player.act(:win)
-  if player.saves.trouble is none { Log.line("win {number}") }
+  if player.saves.trouble is none { Log.line("{number} stars {player.state.best()}") }
 }
 
 test "what was shown as saved outlasts games at once, kills, a failing disk and a power cut" {
@@ -96,8 +96,10 @@ test "what was shown as saved outlasts games at once, kills, a failing disk and 
 
   Disk.restart(Sim.below(9))
   for number in 1..=2 {
-    if Log.lines.has("hint {number}") { expect on_disk(number).hints > 0 }
-    if Log.lines.has("win {number}") { expect on_disk(number).stars > 0 }
+    for count in 1..=3 {
+      if Log.lines.has("{number} hints {count}") { expect on_disk(number).hints >= count }
+      if Log.lines.has("{number} stars {count}") { expect on_disk(number).stars >= count }
+    }
   }
 }
 
