@@ -18,10 +18,12 @@ None.
 10. Saved stars and hints are never lost or lowered, whether by a worse replay, another game, or a kill
     at any moment.
 11. A win's stars depend only on its moves and that level's hints.
+12. After u, play goes on just as if I had made only the moves that remain.
+13. u followed by Enter gives the position that I had before pressing u.
 
 ## Other rules
 - The game refuses to start above niceness 0. If an ordinary user's game is reniced later, play goes on,
-  but each new attempt has no workers, and says so.
+  but after a restart, an undo or a new level it has no workers, and says so.
 - Under any scheduling policy but normal and batch, the game says so on standard error and exits with
   1, without starting a worker or touching the screen. `--help`, a bad option and a niceness above 0
   are answered first. If the policy can't be found out, the game starts.
@@ -32,6 +34,12 @@ None.
   the living workers, while targets are for the whole family.
 - A level ends as soon as it's won, even with moves left. The known solution may not be the only one,
   or the shortest.
+- u takes back the last move of this try, even once it's won or out of moves, and selects that move's
+  card and worker. It goes as far as the start of the try, costs no star, and does nothing in the list.
+  The line of keys has "u undo" just when it would do something, and "Out of moves" offers it.
+- A real niceness can't be lowered, so an undo replaces all the workers, as a restart does, and the new
+  ones go through the moves that remain. If there's nothing to take back, the workers stay.
+- An undo takes back no star and no hint. A win that's taken back and made again is scored afresh.
 - Levels grow until the ninth, which has 7 workers and 5 moves, and then go on at that size. After
   level 4294967295 comes level 1.
 - Any level opens within a second on a quiet machine.
@@ -43,13 +51,14 @@ None.
   Measuring starts afresh when a niceness changes, or a worker comes or goes.
 - All bars are on one scale, which ends at the first multiple of 10% that holds every predicted share
   and target. A live bar that's longer is cut off there.
-- The workers run on the last processor that the game is allowed to use when their attempt starts.
-- A restart kills the old workers, but waits only a second or two for them. Under very heavy load, a
-  polite one may not get the processor to exit until after the new ones have started.
+- The workers run on the last processor that the game is allowed to use when the first of them starts.
+- A restart or an undo kills the old workers, but waits only a second or two for them. Under very heavy
+  load, a polite one may not get the processor to exit until after the new ones have started.
 - Only the Ctrl-Z key rests the workers. A stop signal from outside stops just the process that it's
   sent to.
 - If someone else kills a worker, its branch goes with it and is shown as gone. If someone else raises
-  its niceness, the game doesn't lower it again. Neither affects winning, and a restart mends both.
+  its niceness, the game doesn't lower it again. Neither affects winning, and a restart or an undo mends
+  both.
 - A worker is "starting" until it says hello, however long that takes. One who's killed before then is
   "never started", within two seconds on a quiet machine, and those outside its branch carry on.
 - The game waits, and takes no keys, until the first worker's program is loaded. If that isn't done in
@@ -60,7 +69,8 @@ None.
 - The list has levels 1 to 9 and any later one that I've opened. None is locked. The workers keep working
   while it's open, and Enter replaces them, even on the current level.
 - Without `--seed`, the game takes the seed that any game opened last. Without `--level`, it takes that
-  seed's first unwon level from the one last opened. A hint, a win, a restart or quitting opens nothing.
+  seed's first unwon level from the one last opened. A hint, a win, an undo, a restart or quitting opens
+  nothing.
 - A win, a hint or an opened level is saved by the time that the screen shows it. A run that doesn't
   reach play writes nothing.
 - A game takes in the others' progress when it opens a level or the list, after a hint, and before it
