@@ -9,9 +9,10 @@ import ./rulebook
 import ./stars { Stars, Win }
 
 // `opened` has this run's levels, in the order that they were opened. `attempt` counts the games
-// that have been started, on any level. `win` is this attempt's, once it has been scored.
-// `list_selection` is none unless the level list is open. While `needs_sync` is true, there's
-// something that the screen mustn't show until progress has been shared with the other games.
+// that have been started, on any level, and an undo starts one that has the earlier moves made.
+// `win` is this attempt's, once it has been scored. `list_selection` is none unless the level list
+// is open. While `needs_sync` is true, there's something that the screen mustn't show until
+// progress has been shared with the other games.
 pub type App {
   pub readonly level: Level,
   pub readonly par: Size,
@@ -46,7 +47,7 @@ pub type App {
   }
 
   // Choosing a move, asking for a hint or looking at the list plays nothing.
-  claim every method except [play, restart, open, next_level] {
+  claim every method except [play, undo, restart, open, next_level] {
     identical(@game, old @game) and @attempt == old @attempt
   }
 
@@ -150,6 +151,17 @@ pub fn App.play(edit self) {
   @game.play(@selected_move()) catch refusal { panic("{refusal.message}") }
   @choose_card(1)
   if @game.is_won() { @needs_sync = true }
+}
+
+pub fn App.can_undo(self) -> Bool { not @game.played.is_empty() }
+
+// Takes back the last move, and selects it. A real worker can't become less polite again, so this
+// starts a new attempt, which is what replaces the workers.
+pub fn App.undo(edit self) {
+  move = @game.undo() else return
+  (@card, @worker) = (move.card, move.worker)
+  @win = none
+  @attempt += 1
 }
 
 // Takes in the other games' progress, and only then scores a win, since their hints count too.

@@ -200,6 +200,19 @@ pub fn Game.play(edit self, move: Move) uses nothing {
   if @puzzle.parent_after(@played.size) is some(parent) { @family.add_child(parent) }
 }
 
+// Takes back the last move, if there is one, and returns it. A family can't become less polite or
+// lose a child, so the earlier moves are played again from the start.
+pub fn Game.undo(edit self) -> Move? uses nothing {
+  last = try @played.last()
+  var earlier = Game.new(@puzzle)
+  for move in @played[..@played.size - 1] {
+    earlier.play(move) catch refusal { panic("{refusal.message}") }
+  }
+
+  self = earlier
+  last
+}
+
 // Whether these moves are all allowed, and win.
 pub fn Puzzle.is_solved_by(self, moves: [Move]) -> Bool {
   claim never panics

@@ -28,6 +28,14 @@ test "a move needs a card that's in the hand, and a worker who's born" {
   expect game.moves_left() == 1 and game.status() == :playing
 }
 
+test "an undo gives the game as it was before the last move, even after a win or a loss" {
+  moves = each(samples.solution(), samples.solution().reversed())
+  var game = after(moves)
+  expect game.undo() == moves[1] and game == after(moves[..1])
+  expect game.undo() == moves[0] and game == after([])
+  expect game.undo() is none and game == after([])
+}
+
 test "a share may miss by half a point, and no more" {
   (target, wins) = each((458, false), (459, true), (469, true), (470, false))
   puzzle = Puzzle { ..samples.puzzle(), targets: [target, 239, 297] }
