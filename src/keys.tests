@@ -10,6 +10,9 @@ pub const short_way = "{down}{right}\r{down}{down}\r{up}{right}\r{up}\r"
 // Flo.
 pub const long_way = "{up}{up}{right}{right}\r{up}\x1b[D\r{up}\x1b[D\r\r{down}{right}\r"
 
+// The same level, lost: the short way's first three moves, +3 branch on Bea and +1 one on Gus.
+pub const wrong_way = "{down}{right}\r{down}{down}\r{up}{right}\r{up}{up}\r{down}{down}\r"
+
 // Seed 1's level 1: +4 one on Bea.
 pub const level_1 = "{down}{right}\r"
 

@@ -60,6 +60,22 @@ test "a move reaches the workers, and a restart or a new level replaces them" {
   expect Exec.signals.count(signal => signal == :kill) >= 3
 }
 
+test "an undo replaces the workers, who are given just the moves that remain" {
+  run_as_written()
+  Env.arguments = ["--seed=1", "--level=4"]
+  Stdin.after(1s, "u{down}\r\r")
+  Stdin.after(2s, "u")
+  Stdin.after(3s, "uu{keys.right}\r")
+  Stdin.after(4s, "q")
+  expect main() == 0 and Exec.calls.size == 3
+
+  founders = "child 0 1\nchild 0 2\n"
+  expect Exec.stdin_of(0) == "{founders}nice 1 2\nchild 1 3\nnice 1 6\n"
+  expect Exec.stdin_of(1) == "{founders}nice 1 2\nchild 1 3\n"
+  expect Exec.stdin_of(2) == "{founders}nice 1 4\nchild 1 3\n"
+  expect Exec.signals.count(signal => signal == :kill) >= 3
+}
+
 test "it won't start if it's too polite itself" {
   run_as_written()
   niceness = each(1, 5, 19)
@@ -223,6 +239,11 @@ test "it carries on with the seed last opened, at its first unwon level from the
   expect ends_at("--seed 1") == (1, 3)
   expect ends_at("", "l{down}l") == (1, 3)
   expect ends_at("--seed {other}") == (other, 6)
+}
+
+test "a win is saved even if u comes hard on its heels" {
+  run_as_written()
+  expect ends_at("--seed 1", "{level_1}u") == (1, 1) and store.load().progress.total(1) == 3
 }
 
 test "carrying on goes round from the highest level" {

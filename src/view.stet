@@ -89,17 +89,19 @@ fn handle_keys(edit state: App) {
   if ui.is_pressed(:left) { state.choose_card(-1) }
   if ui.is_pressed(:right) { state.choose_card(1) }
   if ui.is_pressed(:enter) { state.play() }
+  if ui.is_pressed(:char('u')) { state.undo() }
   if state.game.status() is :playing and ui.is_pressed(:char('h')) { state.ask_for_hint() }
   if ui.is_pressed(:char('r')) { state.restart() }
   if state.game.is_won() and ui.is_pressed(:char('n')) { state.next_level() }
   if ui.is_pressed(:char('l')) { state.open_list() }
 }
 
-fn key_help(state: App) -> Str {
+fn key_help(state: App) -> Text {
+  undo = if state.can_undo() { "u undo  " } else { "" }
   match state.game.status() {
-    :playing => "↑↓ worker  ←→ card  Enter play  h hint  r restart  l levels  q quit"
-    :won => "n next level  r replay  l levels  q quit"
-    :out_of_moves => "r restart  l levels  q quit"
+    :playing => "↑↓ worker  ←→ card  Enter play  {undo}h hint  r restart  l levels  q quit"
+    :won => "n next level  {undo}r replay  l levels  q quit"
+    :out_of_moves => "{undo}r restart  l levels  q quit"
   }
 }
 
@@ -188,7 +190,7 @@ fn message(state: App) {
       bold: true,
     })
     :out_of_moves => ui.text(
-      "Out of moves. Politeness can't be taken back, so restart with new workers.",
+      "Out of moves. Press u to take back the last one, or r to restart.",
       style: Style { color: :red, bold: true },
     )
   }

@@ -50,9 +50,93 @@ test "the right move wins, and opens the next level" {
 
 test "a level can't be skipped" { expect screen_after(1, "n") == screen_after(1, "") }
 
-test "a wrong move can only be mended by restarting" {
+test "a wrong move can be mended by restarting" {
   expect screen_after(1, "\r\rn").contains("Out of moves")
   expect screen_after(1, "\rr") == screen_after(1, "")
+}
+
+test "u takes back a move that lost, and that costs no star" {
+  expect screen_after(1, "{right}\r")
+    .contains("Out of moves. Press u to take back the last one, or r to restart.")
+  screen = screen_after(1, "{right}\ru")
+  expect screen.contains("1 move left") and screen.contains("[+1 one] [+4 one]")
+  expect rows_of("Ada", screen).starts_with("▸ Ada 0 → 4 50.0%")
+  expect rows_of("Bea", screen).starts_with("Bea 0 50.0%")
+  expect screen_after(1, "{right}\ru{down}\r").contains("You earned 3 stars.")
+}
+
+test "a child whose birth is taken back is still to be born, and inherits afresh" {
+  expect rows_of("Dot", screen_after(4, "{down}\r")).starts_with("Dot 2 ")
+  screen = screen_after(4, "{down}\ru")
+  expect screen.contains("2 moves left") and rows_of("Dot", screen).contains("born after move 1")
+  expect rows_of("Bea", screen).starts_with("▸ Bea 0 → 2 33.3%")
+  for name in ["Ada", "Cy"] { expect rows_of(name, screen).starts_with("{name} 0 33.3%") }
+
+  expect rows_of("Dot", screen_after(4, "{down}\ru{right}\r")).starts_with("Dot 4 ")
+  expect screen_after(4, "{down}\ru{right}\r{down}\r").contains("You earned 3 stars.")
+}
+
+test "Enter plays a move again, and each further u goes back one more, as far as the start" {
+  lost = "{down}{right}\r{down}{down}\r"
+  screen = screen_after(4, "{lost}u")
+  expect screen.contains("1 move left")
+  expect rows_of("Ada", screen).starts_with("Ada 0 35.4%")
+  expect rows_of("Cy", screen).starts_with("▸ Cy 0 → 2 35.4%")
+  for name in ["Bea", "Dot"] { expect rows_of(name, screen).starts_with("{name} 4 14.6%") }
+
+  again = screen_after(4, "{lost}u\r")
+  expect again == screen_after(4, lost) and again.contains("Out of moves")
+  expect rows_of("Cy", again).starts_with("Cy 2 25.9%")
+
+  start = screen_after(4, "{lost}u\ruu")
+  expect start.contains("2 moves left") and rows_of("Bea", start).starts_with("▸ Bea 0 → 4 ")
+  expect screen_after(4, "{lost}u\ruuu") == start
+}
+
+test "moves that were taken back count against neither the limit nor par" {
+  expect screen_after(9, keys.wrong_way, seed: 3).contains("Out of moves")
+  screen = screen_after(9, "{keys.wrong_way}uu", seed: 3)
+  expect screen.contains("2 moves left") and rows_of("Gus", screen).contains("born after move 4")
+  expect rows_of("Bea", screen).starts_with("▸ Bea 2 → 5 14.4%")
+  expect rows_of("Flo", screen).starts_with("Flo 2 → 5 14.4%")
+  expect rows_of("Cy", screen).starts_with("Cy 2 14.4%")
+
+  won = screen_after(9, "{keys.wrong_way}uu{down}\r", seed: 3)
+  expect won.contains("You earned 3 stars.") and won.contains("1 move left")
+}
+
+test "u takes back a win, but not its stars" {
+  screen = screen_after(4, "{keys.level_4}u")
+  expect screen.contains("1 move left") and screen.contains("Best: 3 stars")
+  expect not screen.contains("Solved!") and not screen.contains("You earned")
+  expect screen_after(4, "{keys.level_4}un") == screen
+  expect screen_after(4, "{keys.level_4}u\r") == screen_after(4, keys.level_4)
+}
+
+test "u does nothing at the start, in the list, after a restart or on a new level" {
+  played = "{down}{right}\r"
+  (number, typed) = each(
+    (4, ""),
+    (4, down),
+    (4, "{played}l"),
+    (4, "{played}r"),
+    (4, "{played}l\r"),
+    (1, "{played}n"),
+  )
+  screen = screen_after(number, typed)
+  expect screen_after(number, "{typed}u") == screen and not screen.contains("u undo")
+  expect screen_after(4, "{played}lul") == screen_after(4, played)
+}
+
+test "the line of keys has u whenever there's a move to take back, and still fits" {
+  (typed, expected) = each(
+    ("\r", "↑↓ worker  ←→ card  Enter play  u undo  h hint  r restart  l levels  q quit"),
+    ("\ru", "↑↓ worker  ←→ card  Enter play  h hint  r restart  l levels  q quit"),
+    (short_way, "n next level  u undo  r replay  l levels  q quit"),
+    (keys.wrong_way, "u undo  r restart  l levels  q quit"),
+  )
+  screen = screen_after(9, "hhhhhh{typed}", seed: 3)
+  expect screen.lines()[23].trim() == expected and not screen.contains("…")
 }
 
 test "a child is announced, previewed and then born" {
@@ -221,7 +305,7 @@ test "hints show again on coming back to their level" {
 
 test "other keys do nothing in the list, and l returns to the attempt as it was" {
   played = each("{down}{right}\r", keys.level_4)
-  others = "hrn {right}\t\x1b[H\x1b[F\x1b[5~\x1b[6~"
+  others = "hrnu {right}\t\x1b[H\x1b[F\x1b[5~\x1b[6~"
   expect screen_after(4, "{played}l{others}") == screen_after(4, "{played}l")
   expect screen_after(4, "{played}l{down}{others}l") == screen_after(4, played)
 }
