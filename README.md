@@ -133,5 +133,6 @@ That a level opens within a second was only timed by hand. Over 600 seeds, the l
 at most 0.12 s to make, with its par.
 
 The scripts in test/ run the real processes. They skip themselves if they're started at a niceness above
-0. So does test/run.stet under a policy that the game refuses, and test/kernel.stet if the kernel
-doesn't show weights in /proc/PID/sched. The real policies are tried where `chrt` can set them.
+0. So do test/run.stet and test/progress.stet under a policy that the game refuses, and test/kernel.stet
+if the kernel doesn't show weights in /proc/PID/sched. The real policies are tried where `chrt` can set
+them.

@@ -260,7 +260,7 @@ test "--new doesn't take a seed that's been played, even if chance picks one" {
   expect ends_at("--new --level 2") == (9, 2)
 }
 
-// --help ends the whole process, so test/run.stet tries that.
+// --help ends the whole process, so test/progress.stet tries that.
 test "a run that doesn't reach play writes nothing" {
   run_as_written()
   (reason, code) = each((0, 2), (1, 1), (2, 1), (3, 1))

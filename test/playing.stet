@@ -1,0 +1,236 @@
+// How the scripts play the built program, PROGRAM, on a terminal of its own.
+import exec
+import net
+import tasks
+import unix { Process }
+import extra/tui
+import /src/app { App }
+import /src/board
+import /src/family { Card, Family, Steps, WorkerId }
+import /src/levels { LevelNumber }
+import ./machine { eventually, is_running, patience, proc_file, program, stat_field, workers_below }
+
+// `child` is the game, or the shell that runs it. `state` follows the keys that are typed, and so
+// says what the real processes should be.
+pub data Player { child: exec.Child, terminal: net.ConnId, pane: tui.Pane, state: App }
+
+// This keeps the games away from the progress of whoever runs the script.
+pub fn state_home() -> exec.EnvVar { exec.EnvVar { name: "XDG_STATE_HOME", value: "state" } }
+
+// Starts the largest kind of level.
+pub fn Player.start() -> Player {
+  Player.launch("{program()} --seed 1 --level 9", App.new(1, 9))
+}
+
+// Linux only lets Ctrl-Z stop a program if there's a shell that could resume it.
+pub fn Player.start_in_shell(shell: exec.Command) -> Player {
+  Player.launch(shell, App.new(1, 9), "unset HISTFILE; \"$PROGRAM\" --seed 1 --level 9\r")
+}
+
+// Starts a game, which has to open this seed and level.
+pub fn Player.opening(command: exec.Command, seed: u32, number: LevelNumber) -> Player {
+  var player = Player.launch(command, App.new(seed, number))
+  player.sees("Level {number}  seed {seed} ")
+  player
+}
+
+pub fn Player.launch(command: exec.Command, take state: App, typed: Str = "") -> Player {
+  var player = Player.spawn(command, state)
+  player.terminal.add(typed)
+  player.check_family()
+  player
+}
+
+pub fn Player.spawn(command: exec.Command, take state: App) -> Player {
+  options = exec.Start {
+    input: :terminal,
+    output: :terminal,
+    error: :terminal,
+    rows: 24,
+    columns: 80,
+    settings: [state_home()],
+    input_permit: exec.any_input(),
+  }
+
+  :started(child) = exec.start(command, options) else panic("it didn't start")
+  terminal = Exec.stream(child, :input) else panic("it has no terminal")
+  Player { child, terminal, pane: tui.Pane.new(80, 24, 0), state }
+}
+
+pub fn Player.screen(self) -> Text { @pane.frame(0).text() }
+
+pub fn Player.wait_for(edit self, what: Str, is_shown: fn(Str) -> Bool) {
+  deadline = Clock.monotonic() + patience
+
+  // A frame that's half drawn would have only some of the pids.
+  while @pane.is_updating() or not is_shown(@screen()) {
+    if Clock.monotonic() > deadline { panic("it didn't show {what}, but {@screen()}") }
+    output = tasks.limit_waits(100ms, () => @terminal.next()) catch _ { none }
+    if output is some(bytes) { _ = @pane.push(bytes) }
+  }
+}
+
+pub fn Player.sees(edit self, text: Str) { @wait_for(text, screen => screen.contains(text)) }
+
+pub fn Player.press(edit self, keys: Str, expected: Str) {
+  @terminal.add(keys)
+  @sees(expected)
+}
+
+pub fn Player.pids(self) -> List<Int> { pids_on(@screen()) }
+
+// Checks that the real workers are the game's family, and that there are no others.
+pub fn Player.check_family(edit self) {
+  size = @state.game.family.size()
+  @wait_for("{size} workers", screen => pids_on(screen).size == size)
+  check_processes(@pids(), @state.game.family)
+  found = workers_below(Exec.pid(@child))
+  if found != @pids().sorted() { panic("it shows the workers {@pids()}, but has {found}") }
+}
+
+pub fn Player.play(edit self, card: Card, worker: WorkerId) {
+  while @state.worker != worker {
+    @state.choose_worker(1)
+    @terminal.add("\x1b[B")
+  }
+
+  while @state.game.puzzle.hand[@state.card] != card {
+    @state.choose_card(1)
+    @terminal.add("\x1b[C")
+  }
+
+  @state.play()
+  @terminal.add("\r")
+}
+
+pub fn Player.play_one(edit self, steps: Steps, worker: WorkerId) {
+  @play(Card { reach: :one, steps }, worker)
+}
+
+// Types the level's known solution, and checks the processes after each move.
+pub fn Player.solve(edit self) {
+  for move in copy @state.level.solution {
+    before = @pids()
+    @play(@state.game.puzzle.hand[move.card], move.worker)
+    @check_family()
+    if not before.all(pid => @pids().has(pid)) { panic("a move replaced a worker") }
+  }
+
+  @wait_for("a win", screen => screen.contains("Solved!"))
+}
+
+pub fn Player.wait_for_live_shares(edit self) {
+  level = copy @state.level
+  @wait_for("live shares near the targets", screen => {
+    level.solved_family().in_tree_order().all(id => {
+      live_percent(screen, id) is some(live)
+        and (live - F64(level.puzzle.targets[id]) / 10.0).abs() < 2.0
+    })
+  })
+}
+
+// Types keys that should replace every worker, with the family that `state` now has.
+pub fn Player.replace_family(edit self, keys: Str) {
+  old_pids = @pids()
+  @terminal.add(keys)
+  @wait_for("new workers", screen => {
+    not pids_on(screen).is_empty() and not pids_on(screen).any(pid => old_pids.has(pid))
+  })
+
+  if old_pids.any(pid => is_running(pid)) { panic("an old worker is still running") }
+  @check_family()
+}
+
+// Returns once the shell has the terminal back.
+pub fn Player.suspend(edit self) {
+  @terminal.add("\x1a")
+  @wait_for("the shell", screen => not screen.contains("After You, Please"))
+  @terminal.add("echo answer $((6 * 7))\r")
+  @wait_for("the shell's answer", screen => screen.contains("answer 42"))
+}
+
+pub fn Player.quit(edit self) {
+  @press("q", "To carry on, pass --seed ")
+  if exec.wait_for_end(@child) is not :exited(0) { panic("it didn't end cleanly") }
+}
+
+pub fn Player.kill(self) { _ = exec.stop(@child, :kill, 1s) }
+
+// The pids of running workers, from top to bottom.
+fn pids_on(screen: Str) -> List<Int> {
+  screen.lines().filter_map(line => {
+    [pid, "nice", _] = (try line.cut_text("pid ").1).words().list() else return none
+    pid.to_int()
+  })
+}
+
+pub fn row_of(screen: Str, id: WorkerId) -> Text? {
+  copy try screen.lines().first_where(each => each.words().has(board.name(id)))
+}
+
+pub fn live_percent(screen: Str, id: Size) -> F64? {
+  line = try row_of(screen, id)
+  (try (try (try line.words().last()).strip_suffix("%")).to_float())
+}
+
+pub fn last_cpu() -> Int { Process.cpus().last() else panic("there's no processor") }
+
+fn check_processes(pids: [Int], expected: Family) {
+  order = expected.in_tree_order()
+  for row, id in order {
+    pid = pids[row]
+    worker = expected.workers[id]
+    eventually("worker {id} has its niceness", () => stat_field(pid, 19) == "{worker.niceness}")
+    if worker.parent() is some(parent) {
+      parent_pid = pids[order.find(parent) else panic("a parent is in the family")]
+      if stat_field(pid, 4) != "{parent_pid}" { panic("worker {id} has the wrong parent") }
+    }
+
+    status = proc_file(pid, "status") else panic("worker {id} is gone")
+    if not status.contains("Cpus_allowed_list:\t{last_cpu()}\n") {
+      panic("worker {id} isn't pinned")
+    }
+  }
+}
+
+pub fn works_here(command: exec.Command) -> Bool {
+  probe = exec.run(command) catch _ { return false }
+  probe.output_if_ok() is not none
+}
+
+pub fn check_refused(command: exec.Command, message: Str) {
+  options = exec.Start {
+    input: :terminal,
+    output: :terminal,
+    error: :pipe,
+    rows: 24,
+    columns: 80,
+    settings: [state_home()],
+    input_permit: exec.any_input(),
+  }
+
+  :started(child) = exec.start(command, options) else panic("it didn't start")
+  terminal = Exec.stream(child, :input) else panic("it has no terminal")
+  errors = Exec.stream(child, :error) else panic("the errors are a pipe")
+  tasks.limit_waits(patience, () => {
+    if terminal.next() is not none { panic("it used the screen, where it should say {message}") }
+    said = (errors.next() else panic("it didn't say {message}")).utf8_lossy()
+    if said != "after-you: {message}\n" { panic("it said {said}") }
+    if exec.wait_for_end(child) is not :exited(1) { panic("it didn't exit with 1") }
+  })
+}
+
+// Marks the script as skipped if the game would refuse to start here.
+pub fn skip_if_unplayable() -> Bool {
+  if Process.priority() is :ok(niceness) and niceness > 0 {
+    machine.skip("the game can't be played at niceness {niceness}")
+    return true
+  }
+
+  if stat_field(Process.pid(), 41) is some(policy) and policy != "0" and policy != "3" {
+    machine.skip("the game can't be played under scheduling policy {policy}")
+    return true
+  }
+
+  false
+}
