@@ -120,11 +120,11 @@ pub fn Player.solve(edit self) {
 }
 
 pub fn Player.wait_for_live_shares(edit self) {
-  level = copy @state.level
-  @wait_for("live shares near the targets", screen => {
-    level.solved_family().in_tree_order().all(id => {
-      live_percent(screen, id) is some(live)
-        and (live - F64(level.puzzle.targets[id]) / 10.0).abs() < 2.0
+  game = copy @state.game
+  shares = if game.is_won() { copy game.puzzle.targets } else { game.family.shares() }
+  @wait_for("live shares near {shares}", screen => {
+    game.family.in_tree_order().all(id => {
+      live_percent(screen, id) is some(live) and (live - F64(shares[id]) / 10.0).abs() < 2.0
     })
   })
 }
@@ -139,6 +139,11 @@ pub fn Player.replace_family(edit self, keys: Str) {
 
   if old_pids.any(pid => is_running(pid)) { panic("an old worker is still running") }
   @check_family()
+}
+
+pub fn Player.undo(edit self) {
+  @state.undo()
+  @replace_family("u")
 }
 
 // Returns once the shell has the terminal back.

@@ -46,6 +46,29 @@ fn a_living_family_is_replaced() {
   })
 }
 
+fn undoing_leads_back_to_the_start() {
+  var player = Player.start()
+  player.solve()
+  player.undo()
+  player.wait_for_live_shares()
+
+  // Someone else kills Bea, which the next undo mends.
+  _ = ProcessControl.signal(player.pids()[1], :kill)
+  player.sees("is gone")
+  while player.state.can_undo() { player.undo() }
+
+  // With nothing to take back, the workers stay.
+  pids = player.pids()
+  player.terminal.add("u")
+  player.solve()
+  if not pids.all(pid => player.pids().has(pid)) { panic("an idle u replaced a worker") }
+
+  // All but the last of these families are killed while they're still being born.
+  for _ in 0..3 { player.state.undo() }
+  player.press("u\ru\ruuu", "3 moves left")
+  player.check_family()
+}
+
 fn restarting_mends_a_broken_family() {
   var player = Player.start()
   player.solve()
@@ -184,6 +207,7 @@ fn plays_without_special_rights() {
   status = proc_file(player.pids()[0], "status") else panic("the first worker is gone")
   if not status.contains("CapEff:\t0000000000000000") { panic("it still has special rights") }
   player.solve()
+  player.undo()
   player.state.restart()
   player.replace_family("r")
 }
@@ -274,6 +298,7 @@ fn main() {
   wins_under_outside_load()
   plays_only_where_moves_change_the_real_shares()
   a_living_family_is_replaced()
+  undoing_leads_back_to_the_start()
   restarting_mends_a_broken_family()
   a_killed_branch_has_no_more_children()
   a_child_is_killed_at_birth()
