@@ -158,10 +158,49 @@ pub fn App.can_undo(self) -> Bool { not @game.played.is_empty() }
 // Takes back the last move, and selects it. A real worker can't become less polite again, so this
 // starts a new attempt, which is what replaces the workers.
 pub fn App.undo(edit self) {
+  // It takes back just the last move, whether or not the game is over.
+  claim if (old @game.played).is_empty() {
+    identical(self, old self)
+  } else {
+    @game.played + [Move { card: @card, worker: @worker }] == old @game.played
+      and @win is none
+      and @attempt > old @attempt
+  }
+
+  // It costs no star.
+  claim identical(@level, old @level) and identical(@progress, old @progress) and @par == old @par
+
   move = @game.undo() else return
   (@card, @worker) = (move.card, move.worker)
   @win = none
   @attempt += 1
+}
+
+// A move that's taken back leaves no trace but new workers, and perhaps a sync that's still due.
+// Nothing calls this function or the next, which are here for their claims.
+pub fn undo_reverses_play(before: App) -> ProofOnly<Bool> {
+  require before.game.status() is :playing
+  claim result
+
+  var after = copy before
+  after.play()
+  after.undo()
+  proof game.moves_decide_the_game(after.game, before.game)
+  proof_only(
+    identical(after, App { ..before, attempt: after.attempt, needs_sync: after.needs_sync })
+  )
+}
+
+// Playing straight after an undo gives the very game that was there before it.
+pub fn play_reverses_undo(before: App) -> ProofOnly<Bool> {
+  require not before.game.played.is_empty()
+  claim result
+
+  var after = copy before
+  after.undo()
+  after.play()
+  proof game.moves_decide_the_game(after.game, before.game)
+  proof_only(identical(after.game, before.game))
 }
 
 // Takes in the other games' progress, and only then scores a win, since their hints count too.

@@ -1,6 +1,6 @@
 // The rules of play. Nothing here can see a process or a clock, so outside load can't change who
 // wins.
-import ./family { Card, Family, WorkerId, niceness_after }
+import ./family { Card, Family, WorkerId, niceness_after, parents_decide_ancestors }
 import ./rulebook
 import ./weights { Share, share, weight }
 
@@ -61,6 +61,7 @@ pub type Game {
   pub readonly played: List<Move>,
 }
   claim @played.size <= @puzzle.move_limit
+  claim rulebook.are_allowed(@puzzle, @played)
 
   // No card is played twice.
   claim every i, move in @played {
@@ -203,14 +204,37 @@ pub fn Game.play(edit self, move: Move) uses nothing {
 // Takes back the last move, if there is one, and returns it. A family can't become less polite or
 // lose a child, so the earlier moves are played again from the start.
 pub fn Game.undo(edit self) -> Move? uses nothing {
+  spec before = old @played
+  claim never panics
+  claim result == before.last() and identical(@puzzle, old @puzzle)
+  claim if result is some(move) { @played + [move] == before } else { identical(self, old self) }
+
+  // The move can be played again.
+  claim if result is some(move) { @refusal(move) is none }
+
   last = try @played.last()
   var earlier = Game.new(@puzzle)
-  for move in @played[..@played.size - 1] {
+  for turn, move in @played[..@played.size - 1] {
+    invariant identical(earlier.puzzle, @puzzle) and earlier.played == @played[..turn]
+
     earlier.play(move) catch refusal { panic("{refusal.message}") }
   }
 
   self = earlier
   last
+}
+
+// A game has no memory of how it came by its moves, so one that's taken back leaves no trace.
+pub proof fn moves_decide_the_game(a: Game, b: Game) {
+  require identical(a.puzzle, b.puzzle) and a.played == b.played
+  claim identical(a, b)
+
+  prove a.family.workers.size == b.family.workers.size
+  prove every id, worker in a.family.workers {
+    worker.ancestors == b.family.workers[id].ancestors
+  } by {
+    parents_decide_ancestors(a.family, b.family, id)
+  }
 }
 
 // Whether these moves are all allowed, and win.
