@@ -85,15 +85,6 @@ pub proof fn a_branch_follows_parents(family: Family, chosen: WorkerId, id: Work
       and (parent == chosen or family.workers[parent].ancestors.has(chosen)))
 }
 
-pub proof fn parents_decide_ancestors(a: Family, b: Family, id: WorkerId) {
-  require id < a.workers.size and a.workers.size == b.workers.size
-  require every each, worker in a.workers { worker.parent() == b.workers[each].parent() }
-  claim a.workers[id].ancestors == b.workers[id].ancestors
-  decreases id
-
-  if a.workers[id].parent() is some(parent) { parents_decide_ancestors(a, b, parent) }
-}
-
 // The share that the weight table predicts for each worker.
 pub fn Family.shares(self) -> List<Share> {
   claim result.size == @workers.size

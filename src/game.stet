@@ -1,6 +1,6 @@
 // The rules of play. Nothing here can see a process or a clock, so outside load can't change who
 // wins.
-import ./family { Card, Family, WorkerId, niceness_after, parents_decide_ancestors }
+import ./family { Card, Family, WorkerId, niceness_after }
 import ./rulebook
 import ./weights { Share, share, weight }
 
@@ -230,11 +230,7 @@ pub proof fn moves_decide_the_game(a: Game, b: Game) {
   claim identical(a, b)
 
   prove a.family.workers.size == b.family.workers.size
-  prove every id, worker in a.family.workers {
-    worker.ancestors == b.family.workers[id].ancestors
-  } by {
-    parents_decide_ancestors(a.family, b.family, id)
-  }
+  prove every id, worker in a.family.workers { worker.ancestors == b.family.workers[id].ancestors }
 }
 
 // Whether these moves are all allowed, and win.
