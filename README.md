@@ -4,9 +4,9 @@ A puzzle game played on real busy processes, where players reach target processo
 that can only make processes more polite.
 
 Each level starts a family of workers that compete for one processor. You have a few cards and a
-limited number of moves. A card raises the niceness of one worker, or of a whole branch, and there's
-no taking it back. From level 4, children are born between moves, with the niceness that their parent
-has at that moment. Bring every predicted share within half a point of its target to win.
+limited number of moves. A card raises the niceness of one worker, or of a whole branch, and no card
+lowers it. From level 4, children are born between moves, with the niceness that their parent has at
+that moment. Bring every predicted share within half a point of its target to win.
 
 ```
   Worker          Nice    Predicted over target          Live, from /proc
@@ -31,11 +31,15 @@ It needs Linux and a terminal of 80 by 24, and no special rights. It keeps one p
 | ↑ ↓ | choose a worker |
 | ← → | choose a card |
 | Enter | play the card on the worker |
+| u | take back the last move and select it, at no cost in moves or stars |
 | h | give a hint: first the nicenesses to aim for, and then the solution, a move at a time |
 | r | restart the level, with new workers |
 | n | go to the next level, after a win |
 | l | open or close the list of levels, where ↑ ↓ choose one and Enter opens it |
 | q | quit, and print the options that carry on from here |
+
+A real worker can't become less polite again, so u replaces all the workers, and takes the new ones
+through the moves that remain. Their live bars are back in about a second.
 
 It has to start under the normal or batch scheduling policy, since the others ignore niceness. So it
 refuses to start under `chrt --idle`, `--rr` or `--fifo`. Only the start is checked: if the policy of
@@ -64,8 +68,13 @@ others from saving until it's resumed or killed. The Ctrl-Z key never does that.
   to just the chosen worker, or to that worker and its descendants. A newborn gets its parent's
   niceness.
 - Playing a move plays the selected card on the selected worker. Choosing either, or asking for a hint,
-  plays nothing, and only a new attempt takes a move back. Which key does what, and that the selected
-  move is always allowed, is only tested.
+  plays nothing. Only an undo, a restart or opening a level takes a move back, and each of them then
+  calls for new workers. Which key does what, and that the selected move is always allowed, is only
+  tested.
+- An undo takes back just the last move, even once the game is over, and selects its card and worker.
+  The game is then the very one that the remaining moves give, with no win scored and the same stars and
+  hints on record. With nothing played, it changes nothing.
+- Playing straight after an undo gives the very game that was there before it.
 - No card is played twice, the move limit is never passed, and a refused move changes nothing.
 - Every level starts with everyone at 0, and has one target for each worker and a card for each move.
   No two births share a move, each parent is alive by then, and each child comes after just the move
@@ -113,8 +122,9 @@ every move is allowed and the level is then won.
 - That the real processes follow the game after every move: their parents, nicenesses and single
   processor, and that there are no others. Their live shares come within two points of the table's
   under outside load.
-- That restarting, or going on to the next level, replaces every real worker, and that they rest after
-  Ctrl-Z and work again after `fg`.
+- That restarting, undoing or going on to the next level replaces every real worker, and that after an
+  undo the new ones have the game's parents, nicenesses and shares.
+- That the workers rest after Ctrl-Z, and work again after `fg`.
 - That the board tells a dead worker from a slow one. The script kills each of seven workers at birth,
   and holds a newborn stopped for five seconds. It doesn't time how soon a death shows.
 - That none is left after q, Ctrl-C, SIGTERM, SIGKILL or a closed terminal, or if the game is killed
