@@ -64,50 +64,57 @@ from a damaged file, move it away. A game that gets a stop signal in the middle 
 others from saving until it's resumed or killed. The Ctrl-Z key never does that.
 
 ## What's proved
-- In the game's own record of the family, no move lowers a niceness. A card adds its steps, up to 19,
-  to just the chosen worker, or to that worker and its descendants. A newborn gets its parent's
-  niceness.
+These rules are proved of what the game works out. The keys, the screen, the real processes and the disk
+are only tested, unless a rule says otherwise.
+
+Moves:
+- No move lowers a niceness. A card adds its steps to just the chosen worker, or to that worker and its
+  descendants, and niceness stops at 19. A newborn gets its parent's niceness.
 - Playing a move plays the selected card on the selected worker. Choosing either, or asking for a hint,
-  plays nothing. Only an undo, a restart or opening a level takes a move back, and each of them then
-  calls for new workers. Which key does what, and that the selected move is always allowed, is only
-  tested.
-- An undo takes back just the last move, even once the game is over, and selects its card and worker.
-  The game is then the very one that the remaining moves give, with no win scored and the same stars and
-  hints on record. With nothing played, it changes nothing.
-- Playing straight after an undo gives the very game that was there before it.
+  plays nothing. That the selected move is always allowed is only tested.
 - No card is played twice, the move limit is never passed, and a refused move changes nothing.
+- An undo takes back just the last move, even after a win or a loss, and selects its card and worker.
+  The position is then as if you had made only the moves that remain, and you keep your stars and hints.
+  With nothing played, it changes nothing.
+- Playing straight after an undo gives the position that you had before it.
+- Restarting gives the same level with nothing played.
+- Only an undo, a restart or opening a level takes a move back, and each of them asks for new workers.
+
+Levels:
 - Every level starts with everyone at 0, and has one target for each worker and a card for each move.
-  No two births share a move, each parent is alive by then, and each child comes after just the move
-  that the level says.
-- A level is won exactly when everyone is born and the weight table puts each share, to the nearest
-  tenth of a percent, within half a point of its target. That depends only on the level and your moves.
-  That the table has Linux's numbers is only tested.
-- Every level that's offered has a solution whose moves are all allowed, and win within the limit. The
-  generator gets there by the check below. The rules that this is proved against are in
-  src/rulebook.stet.
-- Restarting gives the same level with nothing played. Replacing the processes is only tested.
-- The orders that the game works out for its workers, if carried out in sequence, start each one from
-  its parent and leave it with the niceness that it has in the game. That they start nobody else, that
-  a move only adds to their end, and that they're sent and carried out, is only tested.
+  Each child is born after just the move that the level says, to a parent who's alive by then. No two
+  are born after the same move.
+- A level is won exactly when everyone is born and each predicted share, to the nearest tenth of a
+  percent, is within half a point of its target. That depends only on the level, your moves and the
+  weight table.
+- Every level that's offered can be won within its move limit, thanks to the check below.
+  src/rulebook.stet says what counts as a win.
+- Par is exact: some line of play wins in that many moves, and none wins in fewer.
+
+Stars and progress:
+- A win's stars follow the rule above, from just its moves, the par and the number of hints that the game
+  knows of on that level. They can only raise the level's best. That h is counted, and what each hint
+  shows, is only tested. While saved progress can't be read, the game may not know of earlier hints, so
+  a win may earn too many stars.
+- Nothing that you do in a game loses or lowers a star or a hint. Taking in another game's progress
+  keeps the best stars and the most hints of the two, and doesn't change what a win has already earned.
+- A save keeps every level, star and hint that was read from the file, and adds this game's. Its JSON
+  reads back the same, and nothing else in the game writes files. That the whole file is read, and that
+  a damaged one is left alone, is only tested.
+- The list has its levels in order: 1 to 9, and any others of that seed in your progress.
+- The search for a level to carry on with stops at the first unwon one, and the search for a new seed
+  stops at one that isn't in your progress. When each search is used, and where it starts, is only tested.
+
+Workers:
+- The game's orders to its workers, if carried out in sequence, start each one from its parent and leave
+  it with the niceness that it has in the game.
 - A running worker only ever sets a niceness above the one that it has just read for itself.
-- When an attempt's first worker is started, it's at niceness 0, on the last processor that the game may
-  then use. A child is given neither, so that it inherits both.
+- A family's first worker is started at niceness 0, on the last processor that the game may then use.
+  A child is given no niceness or processor of its own, so that it inherits both.
 - Play doesn't begin if the scheduling policy was found to be anything but normal or batch. Finding it
   out, and that the game does start under those two, is only tested.
-- The length that's worked out for a bar is in proportion to its share, rounded up to half a cell, and
-  stops at the end of the scale. Drawing the right share at that length is only tested.
-- Par is exact: some line of play wins in that many moves, and none wins in fewer.
-- A win's stars follow the rule above, from just its own moves, the par and that level's hints, among
-  them any that were taken in from other games. It's scored once, and can only raise the level's best.
-- Nothing that you do in a game loses or lowers a star or a hint in its record. Taking in other progress
-  keeps just the best stars and the most hints of the two.
-- The progress that's worked out for a save has every level, star and hint that the file had, and all
-  of this game's, and reads back the same from its JSON. Only that save writes files. That it reaches
-  the disk, whatever other games or a kill do, is only tested.
-- The levels for the list are in order, and are just 1 to 9 and those of the seed that were opened.
-- The search for a level to carry on with ends at an unwon one and skips no other, and the search for a
-  new seed ends at one that isn't in the progress. Which options lead to these, and where they start, is
-  only tested.
+- A bar's length is in proportion to its share, rounded up to half a cell, and stops at the end of the
+  scale.
 
 ## What's checked at run time
 Each level's solution is played through the game's rules before the level is offered, and a level that
