@@ -51,3 +51,41 @@ All of it was on the built program, in a real terminal.
   signals, and low limits on files and processes.
 - Progress that was empty, cut short, doubled, read-only, linked, saved by root, from a later version or
   100,000 levels long. Eight games saving at once, and a hint in one game before a win in another.
+
+## 2027-01-08, a second look, at d0c2e65
+No new bug. The one above is still there, and it needs no damaged file and no warning: start
+`--seed 1 --level 1`, delete progress.json, win and quit. The stars are saved, but a plain start takes a
+random seed. Removing or renaming the after-you folder also leaves `"last_opened":[]`.
+
+### For the owner to decide
+- **A win is lost without warning if the file is changed between the win and quitting.** Win
+  `--seed 1 --level 1`, and put back an older progress.json, as a tool for syncing might, or delete it.
+  Three seconds later the screen still says "Best: 3 stars", with no warning. Press q and start that level
+  again, and it's "not won". Pressing l before q saves the stars again, but quitting alone doesn't.
+- **A game that's stopped in the middle of a save costs another its stars** (a gap in README.md). Send
+  SIGSTOP to one game while it saves, which took five tries with l pressed over and over. Win in a second
+  game, and quit it. It shows the red warning until then, but resuming the first doesn't bring the win back.
+- **The game takes the mouse, and does nothing with it.** It turns on mouse reports, so in most terminals
+  a plain drag won't select the seed or a pid for copying.
+- **Two refusals don't say what's wrong.** With standard input from a pipe or /dev/null, it says "can't use
+  the terminal: the path or the operation is invalid". Under `chrt --deadline` (a gap in README.md), it
+  blames the limit on processes and threads.
+
+### What I tried
+All but the last point was on the built program, in a pseudo-terminal.
+- Every hint on 72 random seeds, at levels 1 to 12. Playing the moves shown always won, reached the
+  nicenesses to aim for, and saved one star. On eight of them par was shorter than the hints.
+- 34 inputs that should do nothing, and did nothing: Ctrl and Alt with the game's letters, function keys,
+  pasted text, the mouse, a terminal's replies and bad UTF-8. Arrows that arrive in pieces work.
+- Nicenesses up to 12 on 14 seeds at level 9, and on one seed under the batch policy, at a negative
+  niceness and with a single processor. After u, the live bars were back in about a second, and then came
+  within a point of the prediction.
+- Six signals sent to the first worker and to a parent, and a parent reniced from outside before a birth.
+  Ctrl-Z under a wrapper script, with a resize, and with no job control. SIGTERM while nobody reads the
+  terminal ends the game and its workers, though only after 12 seconds.
+- Five minutes left idle, and five with 2,215 undos. Neither piled up memory, open files, threads or zombies.
+- HOME and XDG_STATE_HOME empty, linked, not UTF-8 or full of punctuation. A working folder that's deleted
+  or unreadable, closed standard streams, odd umasks, a limit on file size, and odd ways to write options.
+- Progress with a level or a key twice, numbers out of range, deep nesting or a byte-order mark, and a link
+  within its folder. Its folder swapped during play. 60 kills while saving, with the file whole after each.
+- Making 126,000 levels with their pars, through a caller of my own. The slowest took a quarter of a second.
