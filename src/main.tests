@@ -297,3 +297,35 @@ test "progress that couldn't be saved is saved within a second of when it can be
 
   expect Stdout.out.contains("Progress isn't being saved: ")
 }
+
+const saved_file = "/home/me/.local/state/after-you/progress.json"
+
+type Stop = key(Text) | signal(unix.SignalKind)
+
+const usual_stops: List<Stop> = [:key("q"), :key("\x03"), :signal(:term), :signal(:hup)]
+
+// Types the keys after one second, meddles after two, and stops the game just after that. Returns
+// the exit code. `meddle` is given what was saved before the keys.
+fn play_and_stop(typed: Str, stop: Stop, meddle: concurrent fn(List<u8>)) -> u8 {
+  Stdin.after(1s, typed)
+  match stop {
+    :key(key) => Stdin.after(2101ms, key)
+    :signal(signal) => Signals.after(2101ms, signal)
+  }
+
+  (code, _) = tasks.all(main, () => {
+    _ = tasks.sleep(500ms)
+    older = copy Fs.files.get(saved_file) else []
+    _ = tasks.sleep(1600ms)
+    meddle(older)
+  })
+
+  code
+}
+
+test "a win is saved again at the end, if an older copy was put back" {
+  run_as_written()
+  _ = play_and_stop(level_1, each(usual_stops), older => { Fs.files[saved_file] = copy older })
+  expect store.load().progress.total(1) == 3 and Log.lines.is_empty()
+  expect store.load().last_seed() == 1 and store.load().level_to_carry_on(1) == 2
+}

@@ -1,7 +1,8 @@
 // Plays the built program, and checks its stars and the progress that it saves.
 import exec
 import io
-import unix { Process, ProcessControl }
+import net { Net }
+import unix { Process, ProcessControl, SignalKind }
 import /src/app { App }
 import /src/family { Card, Steps, WorkerId }
 import /src/levels { LevelNumber }
@@ -12,6 +13,8 @@ const bea = 1
 const cy = 2
 const dot = 3
 const flo = 5
+
+const saved_file: Path = "state/after-you/progress.json"
 
 fn forget_progress() { io.remove_tree("state") }
 
@@ -117,7 +120,7 @@ fn what_isnt_progress_is_left_untouched() {
     if io.read_text("state/after-you/{name}") != "not progress" { panic("{name} was changed") }
   }
 
-  io.remove("state/after-you/progress.json")
+  io.remove(saved_file)
   if works_here("mkfifo state/after-you/progress.json") { plays_without_saving() }
 
   forget_progress()
@@ -214,6 +217,57 @@ fn the_list_has_every_level_that_was_opened() {
   player.press("\x1b[B", "▸ Level 4294967295 ")
 }
 
+// Starts afresh, and wins seed 1's first level. Returns what was saved before the win too.
+fn win_the_first_level() -> (Player, List<u8>) {
+  forget_progress()
+  var player = Player.opening("{program()} --seed 1 --level 1", 1, 1)
+  older = io.read(saved_file)
+  player.play_one(4, bea)
+  player.sees("You earned 3 stars")
+  (player, older)
+}
+
+fn check_the_win_was_kept() {
+  if not io.read_text(saved_file).contains(`"stars":3`) { panic("the win was lost") }
+  var next = Player.opening("{program()}", 1, 2)
+  next.press("l", "Level 1  3 stars")
+}
+
+type Stop = key(Text) | signal(SignalKind) | closed_terminal
+
+const carry_on = "To carry on, pass --seed 1 --level 2"
+
+// Ends a game, which has to leave just these lines on the shell's screen.
+fn stop(edit player: Player, how: Stop, last_words: [Str]) {
+  match how {
+    :key(key) => player.terminal.add(key)
+    :signal(signal) => _ = Exec.signal(player.child, signal, false)
+    :closed_terminal => Net.close(player.terminal)
+  }
+
+  if how is not :closed_terminal {
+    player.wait_for("just {last_words}", screen => screen.trim().lines() == last_words)
+  }
+
+  ended = exec.wait_for_end(player.child)
+  is_right = match how {
+    :key(key) => ended is :exited(code) and code == if key == "q" { 0 } else { 130 }
+    :signal(signal) => ended is :killed(number) and number == signal.number
+    :closed_terminal => ended is :killed(1)
+  }
+
+  if not is_right { panic("it didn't end as it should after {how}") }
+}
+
+const stops: List<Stop> = [:key("q"), :key("\x03"), :signal(:term), :signal(:hup), :closed_terminal]
+
+fn a_win_outlasts_an_older_copy(how: Stop) {
+  var (player, older) = win_the_first_level()
+  io.save(saved_file, older)
+  stop(edit player, how, [carry_on])
+  check_the_win_was_kept()
+}
+
 fn main() {
   if playing.skip_if_unplayable() { return }
 
@@ -230,4 +284,5 @@ fn main() {
   another_games_hints_count()
   only_play_makes_the_folder()
   the_list_has_every_level_that_was_opened()
+  for how in stops { a_win_outlasts_an_older_copy(how) }
 }
