@@ -50,6 +50,9 @@ fn carry_on(options: Options) -> App {
 
 // Takes over the terminal, runs the view until it ends, and then puts the terminal back.
 fn run_on_screen(edit state: App) -> ui.Ending {
+  // However play ends, there's one more save.
+  claim after ui.run_without_undo(_, _) returned _ { Store.sync called }
+
   var workers = Crew.new(), saves = Store.new()
   (ending, received) = terminal.full_screen(time_to_stop, screen => with ScreenIo = screen.io() {
     ui.run_without_undo((edit provider) => with ui.View = edit provider {

@@ -329,3 +329,44 @@ test "a win is saved again at the end, if an older copy was put back" {
   expect store.load().progress.total(1) == 3 and Log.lines.is_empty()
   expect store.load().last_seed() == 1 and store.load().level_to_carry_on(1) == 2
 }
+
+table Press | keys: Str {
+  first_win | level_1
+  next_win  | level_2
+  hint      | "h"
+  next      | "n"
+  undo      | "u"
+  restart   | "r"
+  list      | "l"
+}
+
+type Meddling = older_copy | deleted | folder_deleted
+
+fn Meddling.apply(self, older: [u8]) {
+  match self {
+    :older_copy => Fs.files[saved_file] = copy older
+    :deleted => io.remove(saved_file) catch e { panic("{e}") }
+    :folder_deleted => io.remove_tree("/home/me/.local/state/after-you") catch e { panic("{e}") }
+  }
+}
+
+shared port Witness = Sight { note, seen }
+
+type Sight { saved: Saved = Saved.new() }
+
+fn Sight.note(edit self, saved: Saved) { @saved = saved }
+
+fn Sight.seen(self) -> Saved { @saved }
+
+test "whatever is played and done to the file, ending saves all that the game knew" (
+  presses: List<Press>,
+  meddling: Meddling,
+) with Witness = Sight {} {
+  run_as_written()
+  _ = play_and_stop(presses.map(press => press.keys).join(""), each(usual_stops), older => {
+    Witness.note(store.load() catch e { panic("{e}") })
+    meddling.apply(older)
+  })
+
+  expect store.load().progress == Witness.seen().progress and Log.lines.is_empty()
+}

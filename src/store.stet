@@ -85,7 +85,11 @@ pub fn Store.new() -> Store { Store {} }
 // Takes in the other games' progress, which lets a win be scored, and then saves this one's.
 pub fn Store.sync(edit self, edit state: App) {
   claim not state.needs_sync
-  claim if @trouble is none { load returned _ and save returned _ }
+
+  // Unless it has trouble to tell of, it has saved every star and hint that the game knows of.
+  claim if @trouble is none {
+    load returned _ and last save(kept, _, _) returned _ and identical(kept, state.progress)
+  }
 
   wait = if @is_held_up { 0s } else { patience }
   (@trouble, @is_held_up) = (none, false)
