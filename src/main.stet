@@ -4,6 +4,7 @@
 import cli
 import io
 import screen_io { ScreenIo }
+import sockets
 import tasks
 import terminal
 import unix { Process, ProcessControl }
@@ -48,35 +49,42 @@ fn carry_on(options: Options) -> App {
   App.new(seed, options.level else saved.level_to_carry_on(seed), saved.progress)
 }
 
-// Takes over the terminal, runs the view until it ends, and then puts the terminal back.
-fn run_on_screen(edit state: App) -> ui.Ending {
+fn play(edit state: App, edit workers: Crew, edit saves: Store) -> ui.Ending {
   // However play ends, there's one more save.
   claim after ui.run_without_undo(_, _) returned _ { Store.sync called }
 
-  var workers = Crew.new(), saves = Store.new()
-  (ending, received) = terminal.full_screen(time_to_stop, screen => with ScreenIo = screen.io() {
-    ui.run_without_undo((edit provider) => with ui.View = edit provider {
-      if state.needs_sync or (saves.trouble is not none and ui.every("save again", 1s)) {
-        saves.sync(edit state)
-      }
+  ending = ui.run_without_undo((edit provider) => with ui.View = edit provider {
+    if state.needs_sync or (saves.trouble is not none and ui.every("save again", 1s)) {
+      saves.sync(edit state)
+    }
 
-      workers.follow(state.attempt, state.game)
-      if ui.every("measure", 250ms) {
-        workers.listen()
-        workers.measure(ui.elapsed())
-      }
+    workers.follow(state.attempt, state.game)
+    if ui.every("measure", 250ms) {
+      workers.listen()
+      workers.measure(ui.elapsed())
+    }
 
-      view.show(edit state, workers.live, saves.trouble)
-      if ui.is_pressed(:char('z'), mods: :ctrl) {
-        workers.pause_while(() => { _ = ScreenIo.suspend() })
+    view.show(edit state, workers.live, saves.trouble)
+    if ui.is_pressed(:char('z'), mods: :ctrl) {
+      workers.pause_while(() => { _ = ScreenIo.suspend() })
 
-        // If a signal woke the game only to end it, the screen is still the shell's.
-        if tasks.is_canceled() { ui.quit() } else { ui.repaint() }
-      }
-    })
+      // If a signal woke the game only to end it, the screen is still the shell's.
+      if tasks.is_canceled() { ui.quit() } else { ui.repaint() }
+    }
   })
 
-  if state.needs_sync or saves.trouble is not none { saves.sync(edit state) }
+  // While the game has the terminal, no key can cut this short, but a second SIGINT could.
+  sockets.ignore_signals([:int], () => as_cleanup(() => saves.sync(edit state)))
+  ending
+}
+
+// Takes over the terminal, plays until the game ends, and then puts the terminal back.
+fn run_on_screen(edit state: App) -> ui.Ending {
+  var workers = Crew.new(), saves = Store.new()
+  (ending, received) = terminal.full_screen(time_to_stop, screen => with ScreenIo = screen.io() {
+    play(edit state, edit workers, edit saves)
+  })
+
   workers.dismiss()
 
   // If a signal stopped the program, it exits by that signal once main has returned.

@@ -302,17 +302,20 @@ const saved_file = "/home/me/.local/state/after-you/progress.json"
 
 type Stop = key(Text) | signal(unix.SignalKind)
 
+fn Stop.schedule(self, time: Duration) {
+  match self {
+    :key(key) => Stdin.after(time, key)
+    :signal(signal) => Signals.after(time, signal)
+  }
+}
+
 const usual_stops: List<Stop> = [:key("q"), :key("\x03"), :signal(:term), :signal(:hup)]
 
 // Types the keys after one second, meddles after two, and stops the game just after that. Returns
 // the exit code. `meddle` is given what was saved before the keys.
 fn play_and_stop(typed: Str, stop: Stop, meddle: concurrent fn(List<u8>)) -> u8 {
   Stdin.after(1s, typed)
-  match stop {
-    :key(key) => Stdin.after(2101ms, key)
-    :signal(signal) => Signals.after(2101ms, signal)
-  }
-
+  stop.schedule(2101ms)
   (code, _) = tasks.all(main, () => {
     _ = tasks.sleep(500ms)
     older = copy Fs.files.get(saved_file) else []
@@ -369,4 +372,42 @@ test "whatever is played and done to the file, ending saves all that the game kn
   })
 
   expect store.load().progress == Witness.seen().progress and Log.lines.is_empty()
+}
+
+// Another game, which is stuck in the middle of a save for this long.
+fn hold_the_file(time: Duration) {
+  io.save_with(saved_file, add => {
+    add(io.read(saved_file))
+    _ = tasks.sleep(time)
+  }) catch e {
+    panic("{e}")
+  }
+}
+
+test "the last save waits its turn, and more signals don't cut it short" {
+  run_as_written()
+  Signals.after(2500ms, each(unix.SignalKind.int, :term, :hup))
+  _ = play_and_stop(level_1, each(usual_stops + [:signal(:int)]), older => {
+    Fs.files[saved_file] = copy older
+    hold_the_file(800ms)
+  })
+
+  expect store.load().progress.total(1) == 3
+}
+
+test "a game that's stuck in a save holds up the end for less than two seconds" {
+  run_as_written()
+  Stdin.after(1100ms, each("", "h", level_1))
+  each(usual_stops).schedule(1500ms)
+  _ = tasks.all(
+    main,
+    () => {
+      _ = tasks.sleep(1s)
+      hold_the_file(1m)
+    },
+    () => {
+      _ = tasks.sleep(3s)
+      expect Stdout.out.contains("To carry on")
+    },
+  )
 }
