@@ -311,6 +311,24 @@ fn Stop.schedule(self, time: Duration) {
 
 const usual_stops: List<Stop> = [:key("q"), :key("\x03"), :signal(:term), :signal(:hup)]
 
+// By `man 7 signal`, each of these ends a program that doesn't catch it.
+const rare_signals: List<unix.SignalKind> = [
+  :int,
+  :quit,
+  :usr1,
+  :usr2,
+  :alrm,
+  :vtalrm,
+  :prof,
+  :xcpu,
+  :io,
+  :pwr,
+  :rt0,
+  :rt30,
+]
+
+const all_stops: List<Stop> = usual_stops + rare_signals.map(signal => Stop.signal(signal))
+
 // Types the keys after one second, meddles after two, and stops the game just after that. Returns
 // the exit code. `meddle` is given what was saved before the keys.
 fn play_and_stop(typed: Str, stop: Stop, meddle: concurrent fn(List<u8>)) -> u8 {
@@ -366,11 +384,17 @@ test "whatever is played and done to the file, ending saves all that the game kn
   meddling: Meddling,
 ) with Witness = Sight {} {
   run_as_written()
-  _ = play_and_stop(presses.map(press => press.keys).join(""), each(usual_stops), older => {
+  stop = each(all_stops)
+  _ = play_and_stop(presses.map(press => press.keys).join(""), stop, older => {
     Witness.note(store.load() catch e { panic("{e}") })
     meddling.apply(older)
+
+    // A fake signal that isn't caught doesn't kill the game, so this keeps it from running for
+    // ever.
+    Stdin.after(1s, "q")
   })
 
+  if stop is :signal(signal) { expect Signals.exit_signal == signal }
   expect store.load().progress == Witness.seen().progress and Log.lines.is_empty()
 }
 
@@ -410,4 +434,11 @@ test "a game that's stuck in a save holds up the end for less than two seconds" 
       expect Stdout.out.contains("To carry on")
     },
   )
+}
+
+test "a signal that only tells of something doesn't end the game" {
+  run_as_written()
+  Signals.after(1s, each(unix.SignalKind.winch, :chld, :cont, :urg))
+  Stdin.after(2s, "q")
+  expect main() == 0 and Signals.exit_signal is none
 }

@@ -2,6 +2,7 @@
 import exec
 import io
 import net { Net }
+import tasks
 import unix { Process, ProcessControl, SignalKind }
 import /src/app { App }
 import /src/family { Card, Steps, WorkerId }
@@ -268,6 +269,31 @@ fn a_win_outlasts_an_older_copy(how: Stop) {
   check_the_win_was_kept()
 }
 
+// The terminal takes no more output, since it's been told to stop or else nobody reads it.
+fn a_win_outlasts_a_stalled_terminal(is_stopped: Bool, signal: SignalKind) {
+  var (player, older) = win_the_first_level()
+  io.save(saved_file, older)
+  if is_stopped {
+    :ok(found) = Exec.modes(player.terminal) else panic("it has no terminal")
+    var modes = copy found
+    modes.set([:ixon], true)
+    _ = Exec.set_modes(player.terminal, modes)
+    player.terminal.add("\x13")
+  }
+
+  // Ctrl-L draws the whole screen again.
+  for _ in 0..if is_stopped { 0 } else { 100 } {
+    player.terminal.add("\x0c")
+    _ = tasks.sleep(10ms)
+  }
+
+  _ = tasks.sleep(1s)
+
+  _ = Exec.signal(player.child, signal, false)
+  _ = exec.wait_for_end(player.child)
+  check_the_win_was_kept()
+}
+
 fn main() {
   if playing.skip_if_unplayable() { return }
 
@@ -285,4 +311,7 @@ fn main() {
   only_play_makes_the_folder()
   the_list_has_every_level_that_was_opened()
   for how in stops { a_win_outlasts_an_older_copy(how) }
+  a_win_outlasts_a_stalled_terminal(true, :term)
+  a_win_outlasts_a_stalled_terminal(false, :usr1)
+  for signal in [SignalKind.usr1, :xcpu] { a_win_outlasts_an_older_copy(:signal(signal)) }
 }
