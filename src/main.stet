@@ -13,6 +13,7 @@ import ./app { App }
 import ./crew { Crew }
 import ./levels { LevelNumber }
 import ./policy
+import ./stopping
 import ./store { Saved, Store }
 import ./view
 import ./worker
@@ -82,7 +83,7 @@ fn play(edit state: App, edit workers: Crew, edit saves: Store) -> ui.Ending {
 fn run_on_screen(edit state: App) -> ui.Ending {
   var workers = Crew.new(), saves = Store.new()
   (ending, received) = terminal.full_screen(time_to_stop, screen => with ScreenIo = screen.io() {
-    play(edit state, edit workers, edit saves)
+    stopping.at_other_signals(() => play(edit state, edit workers, edit saves))
   })
 
   workers.dismiss()
