@@ -83,7 +83,9 @@ fn play(edit state: App, edit workers: Crew, edit saves: Store) -> ui.Ending {
 fn run_on_screen(edit state: App) -> ui.Ending {
   var workers = Crew.new(), saves = Store.new()
   (ending, received) = terminal.full_screen(time_to_stop, screen => with ScreenIo = screen.io() {
-    stopping.at_other_signals(() => play(edit state, edit workers, edit saves))
+    with ScreenIo = stopping.ImpatientScreen {} {
+      stopping.at_other_signals(() => play(edit state, edit workers, edit saves))
+    }
   })
 
   workers.dismiss()
