@@ -344,11 +344,36 @@ fn play_and_stop(typed: Str, stop: Stop, meddle: concurrent fn(List<u8>)) -> u8 
   code
 }
 
-test "a win is saved again at the end, if an older copy was put back" {
+type Meddling = older_copy | deleted | folder_deleted
+
+fn Meddling.apply(self, older: [u8]) {
+  match self {
+    :older_copy => Fs.files[saved_file] = copy older
+    :deleted => io.remove(saved_file) catch e { panic("{e}") }
+    :folder_deleted => io.remove_tree("/home/me/.local/state/after-you") catch e { panic("{e}") }
+  }
+}
+
+// What a start with no options would open.
+fn plain_start() -> App {
+  carry_on(Options { level: none, seed: none, new: false, worker: none })
+}
+
+test "a win or a hint is saved again at the end, with my place, whatever became of the file" {
   run_as_written()
-  _ = play_and_stop(level_1, each(usual_stops), older => { Fs.files[saved_file] = copy older })
-  expect store.load().progress.total(1) == 3 and Log.lines.is_empty()
-  expect store.load().last_seed() == 1 and store.load().level_to_carry_on(1) == 2
+  (typed, stars, hints, number) = each((level_1, 3, 0, 2), ("h", 0, 1, 1))
+  meddling = each(Meddling.all)
+  _ = play_and_stop(typed, each(usual_stops), older => meddling.apply(older))
+  next = plain_start()
+  expect next.level.seed == 1 and next.level.number == number and next.hints() == hints
+  expect next.progress.total(1) == stars and Log.lines.is_empty()
+}
+
+test "a level that was only opened is carried on with, though the file was deleted" {
+  run_as_written()
+  Env.arguments = ["--seed=1", "--level=4"]
+  _ = play_and_stop("", :key("q"), older => Meddling.deleted.apply(older))
+  expect plain_start().level.seed == 1 and plain_start().level.number == 4
 }
 
 table Press | keys: Str {
@@ -359,16 +384,6 @@ table Press | keys: Str {
   undo      | "u"
   restart   | "r"
   list      | "l"
-}
-
-type Meddling = older_copy | deleted | folder_deleted
-
-fn Meddling.apply(self, older: [u8]) {
-  match self {
-    :older_copy => Fs.files[saved_file] = copy older
-    :deleted => io.remove(saved_file) catch e { panic("{e}") }
-    :folder_deleted => io.remove_tree("/home/me/.local/state/after-you") catch e { panic("{e}") }
-  }
 }
 
 shared port Witness = Sight { note, seen }

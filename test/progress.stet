@@ -294,6 +294,50 @@ fn a_win_outlasts_a_stalled_terminal(is_stopped: Bool, signal: SignalKind) {
   check_the_win_was_kept()
 }
 
+fn a_deleted_file_is_saved_again(how: Stop, deleted: Path) {
+  var (player, _) = win_the_first_level()
+  io.remove_tree(deleted)
+  stop(edit player, how, [carry_on])
+  check_the_win_was_kept()
+}
+
+fn moving_a_damaged_file_away_keeps_my_place() {
+  var (player, _) = win_the_first_level()
+  player.press("n", "Level 2 ")
+  io.save(saved_file, io.read(saved_file)[..20])
+  player.press("h", "Progress isn't being saved")
+  io.rename(saved_file, "state/damaged.json")
+  player.wait_for("no warning", screen => not screen.contains("isn't being saved"))
+  player.kill()
+
+  player = Player.opening("{program()}", 1, 2)
+  player.sees("niceness to aim for")
+  player.press("l", "Level 1  3 stars")
+}
+
+fn quitting_opens_nothing(seed: u32, number: LevelNumber) {
+  forget_progress()
+  var first = Player.opening("{program()} --seed 1 --level 1", 1, 1)
+  var second = Player.opening("{program()} --seed {seed} --level {number}", seed, number)
+  first.play_one(4, bea)
+  first.sees("You earned 3 stars")
+  second.quit()
+  first.quit()
+  _ = Player.opening("{program()}", seed, number)
+}
+
+fn a_forgotten_seed_is_opened_by_its_next_save() {
+  var (first, _) = win_the_first_level()
+  io.remove(saved_file)
+  var second = Player.opening("{program()} --seed 2 --level 3", 2, 3)
+  second.press("h", "niceness to aim for")
+  second.quit()
+  first.quit()
+  check_the_win_was_kept()
+  second = Player.opening("{program()} --seed 2", 2, 3)
+  second.sees("niceness to aim for")
+}
+
 fn main() {
   if playing.skip_if_unplayable() { return }
 
@@ -314,4 +358,13 @@ fn main() {
   a_win_outlasts_a_stalled_terminal(true, :term)
   a_win_outlasts_a_stalled_terminal(false, :usr1)
   for signal in [SignalKind.usr1, :xcpu] { a_win_outlasts_an_older_copy(:signal(signal)) }
+  for how in stops {
+    a_deleted_file_is_saved_again(how, saved_file)
+    a_deleted_file_is_saved_again(how, "state/after-you")
+  }
+
+  moving_a_damaged_file_away_keeps_my_place()
+  quitting_opens_nothing(2, 3)
+  quitting_opens_nothing(1, 4)
+  a_forgotten_seed_is_opened_by_its_next_save()
 }
