@@ -15,8 +15,8 @@ type Player { state: App, saves: Store = Store.new() }
 type SmallLevel = Int where 1 <= it <= 3
 type Action = hint | win | open(SmallLevel) | list
 
-fn Player.start(number: SmallLevel) -> Player {
-  var player = Player { state: App.new(1, number) }
+fn Player.start(number: SmallLevel, seed: u32 = 1) -> Player {
+  var player = Player { state: App.new(seed, number) }
   player.saves.sync(edit player.state)
   player
 }
@@ -168,4 +168,48 @@ test "a hint or a win doesn't make its level the one last opened" {
   _ = Player.start(3)
   first.act(each(Action.hint, Action.win, Action.list))
   expect load().level_to_carry_on(1) == 3
+}
+
+type Seat = Int where 0 <= it <= 2
+type Event = acts(Seat, Action) | saves(Seat) | deleted | copied | put_back
+
+// Where a player would expect to carry on from.
+type Places { last_seed: u32? = none, numbers: Map<u32, LevelNumber> = Map() }
+
+fn Places.open(edit self, id: LevelId) {
+  @last_seed = id.seed
+  @numbers[id.seed] = id.number
+}
+
+test "whatever becomes of the file, a save leaves a place to carry on from, and moves no other" (
+  events: List<Event>,
+) {
+  run_as_written()
+  var players = [Player.start(1), Player.start(2), Player.start(3, seed: 2)], places = Places {}
+  for player in players { places.open(player.state.level.id()) }
+  var older = (copy Fs.files[saved_file], copy places)
+  for event in events {
+    match event {
+      :deleted => {
+        io.remove(saved_file)
+        places = Places {}
+      }
+      :copied => if Fs.files.get(saved_file) is some(bytes) { older = (bytes, places) }
+      :put_back => (Fs.files[saved_file], places) = older
+      :acts(seat, _) | :saves(seat) => {
+        edit player = players[seat]
+        if event is :acts(_, action) { player.act(action) }
+        player.saves.sync(edit player.state)
+        id = player.state.level.id()
+        if event is :acts(_, :open(_)) or not places.numbers.has(id.seed) { places.open(id) }
+      }
+    }
+
+    saved = load()
+    expect saved.last_seed() == places.last_seed
+    for seed in [u32(1), 2] {
+      from = places.numbers.get(seed) else 1
+      expect saved.level_to_carry_on(seed) == saved.progress.first_unwon(seed, from)
+    }
+  }
 }
