@@ -47,10 +47,19 @@ pub fn load() -> Saved {
   decode(io.read(file())) catch io.Error { reason: :missing, .. } { decode(none) }
 }
 
-// What the file should hold once this game's progress has been added to it.
-fn updated(contents: [u8]?, progress: Progress, opened: [LevelId]) -> Saved {
+// What the file should hold once this game's progress has been added to it. `opened` has the
+// openings that haven't been saved yet, and `current` is the level in play.
+fn updated(contents: [u8]?, progress: Progress, opened: [LevelId], current: LevelId) -> Saved {
   claim if succeeds {
     result.progress.includes(decode(contents).progress) and result.progress.includes(progress)
+  }
+
+  // It always says where to carry on with this seed. Only an opening changes a place that's saved.
+  claim if succeeds { result.last_opened.any(id => id.seed == current.seed) }
+  claim if succeeds and opened.is_empty() {
+    before = decode(contents).last_opened
+    is_known = before.any(id => id.seed == current.seed)
+    result.last_opened == if is_known { before } else { before + [current] }
   }
 
   var saved = decode(contents)
@@ -60,15 +69,16 @@ fn updated(contents: [u8]?, progress: Progress, opened: [LevelId]) -> Saved {
     saved.last_opened.push(id)
   }
 
+  if not saved.last_opened.any(id => id.seed == current.seed) { saved.last_opened.push(current) }
   saved
 }
 
-fn save(progress: Progress, opened: [LevelId], wait: Duration) {
+fn save(progress: Progress, opened: [LevelId], current: LevelId, wait: Duration) {
   io.make_folders(folder())
   io.update(
     file(),
     wait: wait,
-    contents => json.encode(updated(contents, progress, opened)).into_bytes(),
+    contents => json.encode(updated(contents, progress, opened, current)).into_bytes(),
   )
 }
 
@@ -88,7 +98,7 @@ pub fn Store.sync(edit self, edit state: App) {
 
   // Unless it has trouble to tell of, it has saved every star and hint that the game knows of.
   claim if @trouble is none {
-    load returned _ and last save(kept, _, _) returned _ and identical(kept, state.progress)
+    load returned _ and last save(kept, _, _, _) returned _ and identical(kept, state.progress)
   }
 
   wait = if @is_held_up { 0s } else { patience }
@@ -100,7 +110,7 @@ pub fn Store.sync(edit self, edit state: App) {
     }
 
     state.catch_up(saved.progress)
-    save(state.progress, state.opened[@openings_saved..], wait)
+    save(state.progress, state.opened[@openings_saved..], state.level.id(), wait)
     @openings_saved = state.opened.size
   } catch e {
     @is_held_up = e is io.Error { reason: :busy, .. }
