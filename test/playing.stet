@@ -1,8 +1,9 @@
 // How the scripts play the built program, PROGRAM, on a terminal of its own.
 import exec
+import io
 import net
 import tasks
-import unix { Process }
+import unix { Process, ProcessControl }
 import extra/tui
 import /src/app { App }
 import /src/board
@@ -16,6 +17,10 @@ pub data Player { child: exec.Child, terminal: net.ConnId, pane: tui.Pane, state
 
 // This keeps the games away from the progress of whoever runs the script.
 pub fn state_home() -> exec.EnvVar { exec.EnvVar { name: "XDG_STATE_HOME", value: "state" } }
+
+pub const saved_file: Path = "state/after-you/progress.json"
+
+pub fn forget_progress() { io.remove_tree("state") }
 
 // Starts the largest kind of level.
 pub fn Player.start() -> Player {
@@ -179,6 +184,12 @@ pub fn live_percent(screen: Str, id: Size) -> F64? {
 }
 
 pub fn last_cpu() -> Int { Process.cpus().last() else panic("there's no processor") }
+
+// run.stet runs at the same time as the other scripts, and its workers have the last processor.
+pub fn leave_the_last_processor() {
+  cpus = Process.cpus()
+  if cpus.size > 1 { _ = ProcessControl.set_affinity(cpus[..cpus.size - 1]) }
+}
 
 fn check_processes(pids: [Int], expected: Family) {
   order = expected.in_tree_order()

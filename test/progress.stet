@@ -1,23 +1,17 @@
 // Plays the built program, and checks its stars and the progress that it saves.
 import exec
 import io
-import net { Net }
-import tasks
-import unix { Process, ProcessControl, SignalKind }
+import unix { Process }
 import /src/app { App }
 import /src/family { Card, Steps, WorkerId }
 import /src/levels { LevelNumber }
 import ./machine { program }
-import ./playing { Player, check_refused, state_home, works_here }
+import ./playing { Player, check_refused, forget_progress, saved_file, state_home, works_here }
 
 const bea = 1
 const cy = 2
 const dot = 3
 const flo = 5
-
-const saved_file: Path = "state/after-you/progress.json"
-
-fn forget_progress() { io.remove_tree("state") }
 
 // This and the long way are for seed 3's level 9.
 fn play_the_short_way(edit player: Player) {
@@ -218,132 +212,9 @@ fn the_list_has_every_level_that_was_opened() {
   player.press("\x1b[B", "▸ Level 4294967295 ")
 }
 
-// Starts afresh, and wins seed 1's first level. Returns what was saved before the win too.
-fn win_the_first_level() -> (Player, List<u8>) {
-  forget_progress()
-  var player = Player.opening("{program()} --seed 1 --level 1", 1, 1)
-  older = io.read(saved_file)
-  player.play_one(4, bea)
-  player.sees("You earned 3 stars")
-  (player, older)
-}
-
-fn check_the_win_was_kept() {
-  if not io.read_text(saved_file).contains(`"stars":3`) { panic("the win was lost") }
-  var next = Player.opening("{program()}", 1, 2)
-  next.press("l", "Level 1  3 stars")
-}
-
-type Stop = key(Text) | signal(SignalKind) | closed_terminal
-
-const carry_on = "To carry on, pass --seed 1 --level 2"
-
-// Ends a game, which has to leave just these lines on the shell's screen.
-fn stop(edit player: Player, how: Stop, last_words: [Str]) {
-  match how {
-    :key(key) => player.terminal.add(key)
-    :signal(signal) => _ = Exec.signal(player.child, signal, false)
-    :closed_terminal => Net.close(player.terminal)
-  }
-
-  if how is not :closed_terminal {
-    player.wait_for("just {last_words}", screen => screen.trim().lines() == last_words)
-  }
-
-  ended = exec.wait_for_end(player.child)
-  is_right = match how {
-    :key(key) => ended is :exited(code) and code == if key == "q" { 0 } else { 130 }
-    :signal(signal) => ended is :killed(number) and number == signal.number
-    :closed_terminal => ended is :killed(1)
-  }
-
-  if not is_right { panic("it didn't end as it should after {how}") }
-}
-
-const stops: List<Stop> = [:key("q"), :key("\x03"), :signal(:term), :signal(:hup), :closed_terminal]
-
-fn a_win_outlasts_an_older_copy(how: Stop) {
-  var (player, older) = win_the_first_level()
-  io.save(saved_file, older)
-  stop(edit player, how, [carry_on])
-  check_the_win_was_kept()
-}
-
-// The terminal takes no more output, since it's been told to stop or else nobody reads it.
-fn a_win_outlasts_a_stalled_terminal(is_stopped: Bool, signal: SignalKind) {
-  var (player, older) = win_the_first_level()
-  io.save(saved_file, older)
-  if is_stopped {
-    :ok(found) = Exec.modes(player.terminal) else panic("it has no terminal")
-    var modes = copy found
-    modes.set([:ixon], true)
-    _ = Exec.set_modes(player.terminal, modes)
-    player.terminal.add("\x13")
-  }
-
-  // Ctrl-L draws the whole screen again.
-  for _ in 0..if is_stopped { 0 } else { 100 } {
-    player.terminal.add("\x0c")
-    _ = tasks.sleep(10ms)
-  }
-
-  _ = tasks.sleep(1s)
-
-  _ = Exec.signal(player.child, signal, false)
-  _ = exec.wait_for_end(player.child)
-  check_the_win_was_kept()
-}
-
-fn a_deleted_file_is_saved_again(how: Stop, deleted: Path) {
-  var (player, _) = win_the_first_level()
-  io.remove_tree(deleted)
-  stop(edit player, how, [carry_on])
-  check_the_win_was_kept()
-}
-
-fn moving_a_damaged_file_away_keeps_my_place() {
-  var (player, _) = win_the_first_level()
-  player.press("n", "Level 2 ")
-  io.save(saved_file, io.read(saved_file)[..20])
-  player.press("h", "Progress isn't being saved")
-  io.rename(saved_file, "state/damaged.json")
-  player.wait_for("no warning", screen => not screen.contains("isn't being saved"))
-  player.kill()
-
-  player = Player.opening("{program()}", 1, 2)
-  player.sees("niceness to aim for")
-  player.press("l", "Level 1  3 stars")
-}
-
-fn quitting_opens_nothing(seed: u32, number: LevelNumber) {
-  forget_progress()
-  var first = Player.opening("{program()} --seed 1 --level 1", 1, 1)
-  var second = Player.opening("{program()} --seed {seed} --level {number}", seed, number)
-  first.play_one(4, bea)
-  first.sees("You earned 3 stars")
-  second.quit()
-  first.quit()
-  _ = Player.opening("{program()}", seed, number)
-}
-
-fn a_forgotten_seed_is_opened_by_its_next_save() {
-  var (first, _) = win_the_first_level()
-  io.remove(saved_file)
-  var second = Player.opening("{program()} --seed 2 --level 3", 2, 3)
-  second.press("h", "niceness to aim for")
-  second.quit()
-  first.quit()
-  check_the_win_was_kept()
-  second = Player.opening("{program()} --seed 2", 2, 3)
-  second.sees("niceness to aim for")
-}
-
 fn main() {
   if playing.skip_if_unplayable() { return }
-
-  // run.stet runs at the same time, and its workers have the last processor.
-  cpus = Process.cpus()
-  if cpus.size > 1 { _ = ProcessControl.set_affinity(cpus[..cpus.size - 1]) }
+  playing.leave_the_last_processor()
 
   stars_follow_par_and_hints()
   what_was_shown_outlasts_a_kill()
@@ -354,17 +225,4 @@ fn main() {
   another_games_hints_count()
   only_play_makes_the_folder()
   the_list_has_every_level_that_was_opened()
-  for how in stops { a_win_outlasts_an_older_copy(how) }
-  a_win_outlasts_a_stalled_terminal(true, :term)
-  a_win_outlasts_a_stalled_terminal(false, :usr1)
-  for signal in [SignalKind.usr1, :xcpu] { a_win_outlasts_an_older_copy(:signal(signal)) }
-  for how in stops {
-    a_deleted_file_is_saved_again(how, saved_file)
-    a_deleted_file_is_saved_again(how, "state/after-you")
-  }
-
-  moving_a_damaged_file_away_keeps_my_place()
-  quitting_opens_nothing(2, 3)
-  quitting_opens_nothing(1, 4)
-  a_forgotten_seed_is_opened_by_its_next_save()
 }
