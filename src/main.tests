@@ -457,3 +457,22 @@ test "a signal that only tells of something doesn't end the game" {
   Stdin.after(2s, "q")
   expect main() == 0 and Signals.exit_signal is none
 }
+
+const not_understood =
+  "after-you: progress wasn't saved: after-you/progress.json can't be understood"
+
+test "quitting says so if the file was empty all along, or was emptied after the win" {
+  run_as_written()
+  if each(true, false) { Fs.files[saved_file] = [] }
+  (key, code) = each(("q", 0), ("\x03", 130))
+  expect play_and_stop(level_1, :key(key), _ => { Fs.files[saved_file] = [] }) == code
+  expect Stdout.out.ends_with("To carry on, pass --seed 1 --level 2\n")
+  expect Log.lines == [not_understood] and Fs.files[saved_file].is_empty()
+}
+
+test "it says nothing if the empty file is moved away just in time" {
+  run_as_written()
+  Fs.files[saved_file] = []
+  expect play_and_stop(level_1, :key("q"), older => Meddling.deleted.apply(older)) == 0
+  expect Log.lines.is_empty() and store.load().progress.total(1) == 3
+}

@@ -130,6 +130,14 @@ fn a_forgotten_seed_is_opened_by_its_next_save() {
   second.sees("niceness to aim for")
 }
 
+fn the_shell_is_told_of_a_failed_save(how: Stop) {
+  var (player, _) = win_the_first_level()
+  io.save(saved_file, "")
+  warning = "after-you: progress wasn't saved: after-you/progress.json can't be understood"
+  stop(edit player, how, [warning, carry_on])
+  if not io.read(saved_file).is_empty() { panic("the empty file was changed") }
+}
+
 fn main() {
   if playing.skip_if_unplayable() { return }
   playing.leave_the_last_processor()
@@ -147,4 +155,5 @@ fn main() {
   quitting_opens_nothing(2, 3)
   quitting_opens_nothing(1, 4)
   a_forgotten_seed_is_opened_by_its_next_save()
+  for how in stops { the_shell_is_told_of_a_failed_save(how) }
 }
