@@ -476,3 +476,34 @@ test "it says nothing if the empty file is moved away just in time" {
   expect play_and_stop(level_1, :key("q"), older => Meddling.deleted.apply(older)) == 0
   expect Log.lines.is_empty() and store.load().progress.total(1) == 3
 }
+
+table Trouble | reason: Str? {
+  nothing     | none
+  damaged     | "after-you/progress.json can't be understood"
+  denied      | "access is denied"
+  disk_full   | "the disk is full"
+  held_long   | "its file is busy, perhaps with a suspended game"
+  held_a_bit  | none
+}
+
+test "however play ends, the win is saved, or else the shell is told once why it wasn't" {
+  run_as_written()
+  (trouble, stop) = (each(Trouble.all), each(all_stops))
+  _ = play_and_stop(level_1, stop, older => {
+    Fs.files[saved_file] = copy older
+    match trouble {
+      :nothing => {}
+      :damaged => Fs.files[saved_file].truncate(20)
+      :denied => Fs.denied = [saved_file]
+      :disk_full => Fs.free_bytes = 0
+      :held_long => hold_the_file(1m)
+      :held_a_bit => hold_the_file(500ms)
+    }
+  })
+
+  if trouble.reason is some(reason) {
+    expect Log.lines == ["after-you: progress wasn't saved: {reason}"]
+  } else {
+    expect Log.lines.is_empty() and store.load().progress.total(1) == 3
+  }
+}
