@@ -5,6 +5,7 @@ import cli
 import io
 import screen_io { ScreenIo }
 import sockets
+import system
 import tasks
 import terminal
 import unix { Process, ProcessControl }
@@ -79,6 +80,11 @@ fn play(edit state: App, edit workers: Crew, edit saves: Store) -> ui.Ending {
   ending
 }
 
+fn report_trouble(saves: Store) {
+  reason = saves.trouble else return
+  Log.line("after-you: progress wasn't saved: {system.unquoted_line(reason)}")
+}
+
 // Takes over the terminal, plays until the game ends, and then puts the terminal back.
 fn run_on_screen(edit state: App) -> ui.Ending {
   var workers = Crew.new(), saves = Store.new()
@@ -86,8 +92,13 @@ fn run_on_screen(edit state: App) -> ui.Ending {
     with ScreenIo = stopping.ImpatientScreen {} {
       stopping.at_other_signals(() => play(edit state, edit workers, edit saves))
     }
-  })
+  }) catch e {
+    report_trouble(saves)
+    fail e
+  }
 
+  // The workers can be slow to go, and Ctrl-C is a signal again, so this doesn't wait for them.
+  report_trouble(saves)
   workers.dismiss()
 
   // If a signal stopped the program, it exits by that signal once main has returned.
