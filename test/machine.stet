@@ -1,11 +1,14 @@
 // How the scripts look at real processes. It shares no code with the game's own reading of /proc.
 import io
+import system
 import tasks
 
 // This is generous, because polite workers are slow on a busy machine.
 pub const patience = 60s
 
 pub fn program() -> Setting { Env.get("PROGRAM") else panic("PROGRAM isn't set") }
+
+pub fn working_folder() -> Setting { system.any_setting(io.real_path(".")) }
 
 pub fn skip(reason: Str) {
   skip_file = Env.get("SKIP_FILE") else panic("SKIP_FILE isn't set")

@@ -16,7 +16,9 @@ import ./machine { eventually, is_running, patience, proc_file, program, stat_fi
 pub data Player { child: exec.Child, terminal: net.ConnId, pane: tui.Pane, state: App }
 
 // This keeps the games away from the progress of whoever runs the script.
-pub fn state_home() -> exec.EnvVar { exec.EnvVar { name: "XDG_STATE_HOME", value: "state" } }
+pub fn state_home() -> exec.EnvVar {
+  exec.EnvVar { name: "XDG_STATE_HOME", value: "{machine.working_folder()}/state" }
+}
 
 pub const saved_file: Path = "state/after-you/progress.json"
 
