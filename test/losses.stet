@@ -4,6 +4,7 @@ import io
 import net { Net }
 import tasks
 import unix { SignalKind }
+import /src/app { App }
 import /src/levels { LevelNumber }
 import ./machine { program }
 import ./playing { Player, forget_progress, saved_file }
@@ -138,6 +139,46 @@ fn the_shell_is_told_of_a_failed_save(how: Stop) {
   if not io.read(saved_file).is_empty() { panic("the empty file was changed") }
 }
 
+// Starts a game in this folder, with a relative XDG_STATE_HOME.
+fn start_in(folder: Path, home: Setting, command: exec.Command) -> Player {
+  io.make_folders(folder)
+  settings = [
+    exec.EnvVar { name: "XDG_STATE_HOME", value: "state" },
+    exec.EnvVar { name: "HOME", value: home },
+  ]
+  Player.spawn_in(folder, settings, command, App.new(1, 1))
+}
+
+fn win_in(folder: Path, home: Setting) -> Player {
+  var player = start_in(folder, home, "{program()} --seed 1 --level 1")
+  player.check_family()
+  player.play_one(4, bea)
+  player.sees("You earned 3 stars")
+  player
+}
+
+fn check_empty(folder: Path) {
+  if not io.list_names(folder).is_empty() { panic("the game wrote in {folder}") }
+}
+
+fn the_working_folder_makes_no_difference() {
+  home: Setting = "{machine.working_folder()}/home"
+  var player = win_in("first", home)
+  check_empty("first")
+  stop(edit player, :key("q"), [carry_on])
+  player = start_in("second", home, "{program()}")
+  player.sees("Level 2  seed 1 ")
+  player.quit()
+  check_empty("second")
+  if not io.exists("home/.local/state/after-you/progress.json") { panic("it isn't under HOME") }
+
+  reason = "no absolute path is set in XDG_STATE_HOME or HOME"
+  player = win_in("first", "home")
+  player.sees("Progress isn't being saved: {reason}")
+  stop(edit player, :key("q"), ["after-you: progress wasn't saved: {reason}", carry_on])
+  check_empty("first")
+}
+
 fn main() {
   if playing.skip_if_unplayable() { return }
   playing.leave_the_last_processor()
@@ -156,4 +197,5 @@ fn main() {
   quitting_opens_nothing(1, 4)
   a_forgotten_seed_is_opened_by_its_next_save()
   for how in stops { the_shell_is_told_of_a_failed_save(how) }
+  the_working_folder_makes_no_difference()
 }

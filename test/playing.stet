@@ -49,13 +49,23 @@ pub fn Player.launch(command: exec.Command, take state: App, typed: Str = "") ->
 }
 
 pub fn Player.spawn(command: exec.Command, take state: App) -> Player {
+  Player.spawn_in(".", [state_home()], command, state)
+}
+
+pub fn Player.spawn_in(
+  folder: Path,
+  settings: [exec.EnvVar],
+  command: exec.Command,
+  take state: App,
+) -> Player {
   options = exec.Start {
+    folder,
     input: :terminal,
     output: :terminal,
     error: :terminal,
     rows: 24,
     columns: 80,
-    settings: [state_home()],
+    settings,
     input_permit: exec.any_input(),
   }
 
