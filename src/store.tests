@@ -213,3 +213,36 @@ test "whatever becomes of the file, a save leaves a place to carry on from, and 
     }
   }
 }
+
+// Drawn text seldom looks like a path, so these are put together from a path's parts.
+table Piece | text: Str {
+  slash     | "/"
+  name      | "state"
+  here      | "./"
+  above     | "../"
+  tilde     | "~"
+  space     | " "
+}
+
+test "whatever the variables hold, it's the first absolute one that's used, or else none" (
+  state_home: List<Piece>?,
+  home: List<Piece>?,
+) {
+  run_as_written()
+  Env.vars.clear()
+  var expected: Text? = none
+  for (name, pieces, below) in [
+    ("HOME", home, "/.local/state"),
+    ("XDG_STATE_HOME", state_home, ""),
+  ] {
+    value = (pieces else continue).map(piece => piece.text).join("")
+    Env.vars[name] = value
+    if pieces?.first() is some(:slash) { expected = "{value}{below}/after-you/progress.json" }
+  }
+
+  if expected is some(path) {
+    expect file().display() == system.any_path(path).display()
+  } else {
+    expect Player.start(1).saves.trouble is not none and Fs.changes_tried == 0
+  }
+}
