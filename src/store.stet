@@ -27,9 +27,14 @@ const patience = 1s
 
 type Problem = no_home | not_understood
 
+// A relative path counts as not set, or each working folder would have progress of its own.
+fn if_absolute(take path: Path?) -> Path? {
+  if path is some(found) and found.display().starts_with("/") { path } else { none }
+}
+
 fn folder() -> Path {
-  settings.path("XDG_STATE_HOME/after-you")
-    else settings.path("HOME/.local/state/after-you")
+  if_absolute(settings.path("XDG_STATE_HOME/after-you"))
+    else if_absolute(settings.path("HOME/.local/state/after-you"))
     else fail Problem.no_home
 }
 
@@ -118,7 +123,7 @@ pub fn Store.sync(edit self, edit state: App) {
       io.Error(_) if @is_held_up => "its file is busy, perhaps with a suspended game"
       io.Error(cause) => "{cause.reason}"
       Problem(:not_understood) => "after-you/progress.json can't be understood"
-      Problem(:no_home) => "neither XDG_STATE_HOME nor HOME is set"
+      Problem(:no_home) => "no absolute path in XDG_STATE_HOME or HOME"
       settings.Invalid(cause) => "{cause}"
     }
   }

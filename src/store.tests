@@ -137,7 +137,7 @@ test "so is one that can't be read or written, and all is saved once it can be" 
 
 test "with no home, nothing is written" {
   Env.vars.clear()
-  expect Player.start(1).saves.trouble == "neither XDG_STATE_HOME nor HOME is set"
+  expect Player.start(1).saves.trouble == "no absolute path in XDG_STATE_HOME or HOME"
   expect Fs.files.is_empty()
 }
 

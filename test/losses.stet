@@ -172,7 +172,7 @@ fn the_working_folder_makes_no_difference() {
   check_empty("second")
   if not io.exists("home/.local/state/after-you/progress.json") { panic("it isn't under HOME") }
 
-  reason = "no absolute path is set in XDG_STATE_HOME or HOME"
+  reason = "no absolute path in XDG_STATE_HOME or HOME"
   player = win_in("first", "home")
   player.sees("Progress isn't being saved: {reason}")
   stop(edit player, :key("q"), ["after-you: progress wasn't saved: {reason}", carry_on])
