@@ -282,6 +282,24 @@ test "q, Ctrl-C and Ctrl-Z work in the list" {
   expect main() == code and Exec.signals.starts_with([:stop, :cont]) and Exec.calls.size == 1
 }
 
+// The numbers of the terminal's modes that this output turns on, as `ESC [ ? 25 h` does.
+fn modes_turned_on(output: Str) -> List<Text> {
+  output.split_text("\x1b[?").list()[1..].flat_map(rest => {
+    end = rest.skip(0, ascii_set("0123456789;"))
+    if rest[end..].starts_with("h") { rest[..end].split(';').map(mode => copy mode) } else { [] }
+  })
+}
+
+test "it never turns on the terminal's mouse reports" {
+  run_as_written()
+  for second, key in ["l", "l", "\x1a", level_1, "q"] { Stdin.after(1s * (second + 1), key) }
+  expect main() == 0
+
+  modes = modes_turned_on(Stdout.out.utf8_lossy())
+  expect modes.count(mode => mode == "1049") == 2  // the full screen, at the start and after `fg`
+  expect not modes.any(mode => mode is "1000" | "1002" | "1003" | "1006")
+}
+
 test "progress that couldn't be saved is saved within a second of when it can be, or on quitting" {
   run_as_written()
   Fs.free_bytes = 0
