@@ -55,7 +55,8 @@ fn play(edit state: App, edit workers: Crew, edit saves: Store) -> ui.Ending {
   // However play ends, there's one more save.
   claim after ui.run_without_undo(_, _) returned _ { Store.sync called }
 
-  ending = ui.run_without_undo((edit provider) => with ui.View = edit provider {
+  options = ui.Options { uses_mouse: false }
+  ending = ui.run_without_undo(options, (edit provider) => with ui.View = edit provider {
     if state.needs_sync or (saves.trouble is not none and ui.every("save again", 1s)) {
       saves.sync(edit state)
     }
