@@ -116,7 +116,9 @@ fn quitting_opens_nothing(seed: u32, number: LevelNumber) {
   first.sees("You earned 3 stars")
   second.quit()
   first.quit()
-  _ = Player.opening("{program()}", seed, number)
+
+  var next = Player.opening("{program()}", seed, number)
+  next.quit()
 }
 
 fn a_forgotten_seed_is_opened_by_its_next_save() {
