@@ -1,7 +1,8 @@
 # Notes
 
 ## Open questions about the spec
-None.
+- Rule 14 is meant to hold for every ending but SIGKILL. It doesn't for a crash, or for a signal that
+  reports one, such as SIGSEGV or SIGABRT, since Stet lets no program catch those. Is that acceptable?
 
 ## Rules that must always hold
 1. No move ever lowers a worker's niceness, in the game or in the real process, even for root.
@@ -16,10 +17,14 @@ None.
    one that's alive is never called gone.
 9. Par is exact: some line of play wins in that many moves, and none wins in fewer.
 10. Saved stars and hints are never lost or lowered, whether by a worse replay, another game, or a kill
-    at any moment.
-11. A win's stars depend only on its moves and that level's hints.
+    at any moment. No save touches progress that can't be understood.
+11. A win's stars depend only on its moves and that level's hints. Hints that can't be read don't count
+    against it, so while saved progress can't be read, a win may earn too many stars.
 12. After u, play goes on just as if I had made only the moves that remain.
 13. u followed by Enter gives the position that I had before pressing u.
+14. However play ends, short of SIGKILL, every star and hint that the game knew of is saved, or it says
+    that progress wasn't.
+15. The folder that I start in makes no difference to my progress.
 
 ## Other rules
 - The game refuses to start above niceness 0. If an ordinary user's game is reniced later, play goes on,
@@ -70,13 +75,20 @@ None.
   while it's open, and Enter replaces them, even on the current level.
 - Without `--seed`, the game takes the seed that any game opened last. Without `--level`, it takes that
   seed's first unwon level from the one last opened. A hint, a win, an undo, a restart or quitting opens
-  nothing.
+  nothing. But if a game saves, and what's saved doesn't say which level of its seed was last opened,
+  its current level counts as opened then.
 - A win, a hint or an opened level is saved by the time that the screen shows it. A run that doesn't
   reach play writes nothing.
 - A game takes in the others' progress when it opens a level or the list, after a hint, and before it
   scores a win. So h asks for one more hint than my screen shows, not one more than another game has.
 - Progress that can't be read, understood or written is left untouched, and the screen says why. The
-  game tries again every second and on quitting, and saves all of this run's progress once it can. A
-  level that's saved late counts as opened then.
+  game tries again every second, and saves all of this run's progress once it can. A level that's saved
+  late counts as opened then.
+- If the last save fails, the game says so before "To carry on", even if it had nothing new to save.
+- Any signal that would kill the game and can be caught ends play as SIGTERM does, and the game then
+  exits by it. SIGTERM, SIGINT, SIGHUP and SIGQUIT do nothing if they were ignored when it started, but
+  the rarer ones, such as SIGUSR1, end it even then.
 - A game waits at most a second for another to finish saving. After that it says that progress isn't
   being saved, and doesn't wait again until the other has let go. It still takes in what's been saved.
+  The last save is no exception.
+- The game never turns on the terminal's mouse reports.

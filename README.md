@@ -55,13 +55,24 @@ never asked for a hint on that level, one if a hint has shown one of its moves, 
 stay with their level for good, and so do its best stars. The hinted solution may be longer than par.
 
 Without `--seed`, the game takes the seed that was last opened. Without `--level`, it takes that seed's
-first unwon level, starting from the one last opened.
+first unwon level, starting from the one last opened. If a game saves and finds no such level for its
+seed, as when the file has been deleted, its current level counts as opened then. Otherwise what's saved
+stands, so putting back an older copy may bring back an older place to carry on from.
 
-Progress is kept in after-you/progress.json, under `$XDG_STATE_HOME` or else `~/.local/state`. Several
-games can share it at once. If it can't be read, understood or written, it's left untouched, and the
-screen says "Progress isn't being saved", with the reason. The game keeps trying, so to start afresh
-from a damaged file, move it away. A game that gets a stop signal in the middle of a save keeps the
-others from saving until it's resumed or killed. The Ctrl-Z key never does that.
+Progress is kept in after-you/progress.json, under `$XDG_STATE_HOME` or else `$HOME/.local/state`. A
+variable that isn't an absolute path counts as not set, and with neither, nothing is saved. The file
+can't be a link out of its folder, but the after-you folder can be a link.
+
+Several games can share the file at once. If it can't be read, understood or written, it's left
+untouched, and the screen says "Progress isn't being saved", with the reason. The game keeps trying, so
+to start afresh from a damaged file, move it away. A game that gets a stop signal in the middle of a save
+keeps the others from saving until it's resumed or killed. The Ctrl-Z key never does that.
+
+When play ends, the game saves once more, adding every star and hint that it knows of to what's there.
+So progress can only be wiped while no game is running. If that save fails, it prints "after-you:
+progress wasn't saved", with the reason, on standard error. That line waits until the shell has its
+screen back, so it's lost if the terminal has stopped taking output for good. There's no last save after
+SIGKILL or a crash, or a signal that reports one, such as SIGSEGV or SIGABRT.
 
 ## What's proved
 These rules are proved of what the game works out. The keys, the screen, the real processes and the disk
@@ -101,6 +112,12 @@ Stars and progress:
 - A save keeps every level, star and hint that was read from the file, and adds this game's. Its JSON
   reads back the same, and nothing else in the game writes files. That the whole file is read, and that
   a damaged one is left alone, is only tested.
+- Whenever the loop of play returns, the game tries one more save. Unless it has a reason why not, every
+  star and hint that it knows of is then saved. That each ending makes the loop return, and that the
+  reason is printed, is only tested.
+- A save always leaves a level last opened for the seed that it's given. If it has no opening to record,
+  it changes no place that's saved, and only adds the level that it's given if that seed has none. That
+  this is the level in play is only tested.
 - The list has its levels in order: 1 to 9, and any others of that seed in your progress.
 - The search for a level to carry on with stops at the first unwon one, and the search for a new seed
   stops at one that isn't in your progress. When each search is used, and where it starts, is only tested.
@@ -142,6 +159,9 @@ every move is allowed and the level is then won.
 - That a win or a hint is saved by the time that it shows, and that another game's hints are read before
   a win is scored. A simulation runs three games at once through kills, disk failures and a power cut,
   and the script kills the real game, and plays two at once.
+- That a win outlasts an older copy or a deleted file after q, Ctrl-C, a signal or a closed terminal, and
+  after a signal even if the terminal takes no output.
+- That a relative `XDG_STATE_HOME` or `HOME` is ignored, and that mouse reports are never turned on.
 - That progress which can't be used is left untouched, that a game stuck in a save holds another up for
   under two seconds, and that a run which doesn't reach play writes nothing.
 - The screen, the keys, the reading of /proc, and the live shares that are worked out from it.
@@ -150,6 +170,6 @@ That a level opens within a second was only timed by hand. Over 600 seeds, the l
 at most 0.12 s to make, with its par.
 
 The scripts in test/ run the real processes. They skip themselves if they're started at a niceness above
-0. So do test/run.stet and test/progress.stet under a policy that the game refuses, and test/kernel.stet
-if the kernel doesn't show weights in /proc/PID/sched. The real policies are tried where `chrt` can set
-them.
+0. So do test/run.stet, test/progress.stet and test/losses.stet under a policy that the game refuses, and
+test/kernel.stet if the kernel doesn't show weights in /proc/PID/sched. The real policies are tried where
+`chrt` can set them.
