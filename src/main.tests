@@ -1,5 +1,6 @@
 // These tests run the real main on a fake terminal. Time is simulated, so waiting takes no time.
 import exec { FakeExec, FakeStreams, Script, Scripts }
+import sim
 import sockets { FakeSignals }
 import system { FakeDisk, FakeEnv, FakeLog, FakeStdin, FakeStdout }
 import unix { FakeProcess, FakeTerminal }
@@ -416,7 +417,11 @@ test "whatever is played and done to the file, ending saves all that the game kn
   presses: List<Press>,
   meddling: Meddling,
 ) with Witness = Sight {} {
+  set_time_limit(5m)
   run_as_written()
+
+  // However many keys there are, they're all played before the file is read.
+  sim.set_max_delay(0ms)
   stop = each(all_stops)
   _ = play_and_stop(presses.map(press => press.keys).join(""), stop, older => {
     Witness.note(store.load() catch e { panic("{e}") })
