@@ -72,7 +72,9 @@ When play ends, the game saves once more, adding every star and hint that it kno
 So progress can only be wiped while no game is running. If that save fails, it prints "after-you:
 progress wasn't saved", with the reason, on standard error. That line waits until the shell has its
 screen back, so it's lost if the terminal has stopped taking output for good. There's no last save after
-SIGKILL or a crash, or a signal that reports one, such as SIGSEGV or SIGABRT.
+SIGKILL or a crash, or a signal that reports one, such as SIGSEGV or SIGABRT. If the terminal stops taking
+output just as q, Ctrl-C, Ctrl-L or Ctrl-Z is pressed, the last save waits for it to resume or close, and
+SIGTERM then ends the game without it.
 
 ## What's proved
 These rules are proved of what the game works out. The keys, the screen, the real processes and the disk
@@ -160,7 +162,7 @@ every move is allowed and the level is then won.
   a win is scored. A simulation runs three games at once through kills, disk failures and a power cut,
   and the script kills the real game, and plays two at once.
 - That a win outlasts an older copy or a deleted file after q, Ctrl-C, a signal or a closed terminal, and
-  after a signal even if the terminal takes no output.
+  after a signal that comes when the terminal has stopped taking output in the middle of play.
 - That a relative `XDG_STATE_HOME` or `HOME` is ignored, and that mouse reports are never turned on.
 - That progress which can't be used is left untouched, that a game stuck in a save holds another up for
   under two seconds, and that a run which doesn't reach play writes nothing.
