@@ -4,6 +4,7 @@ import sim
 import sockets { FakeSignals }
 import system { FakeDisk, FakeEnv, FakeLog, FakeStdin, FakeStdout }
 import unix { FakeProcess, FakeTerminal }
+import extra/tui
 import ./keys { down, level_1, level_2, up }
 
 fn fake_workers() -> FakeExec {
@@ -529,4 +530,90 @@ test "however play ends, the win is saved, or else the shell is told once why it
   } else {
     expect Log.lines.is_empty() and store.load().progress.total(1) == 3
   }
+}
+
+// Types these keys into a running game, and returns its screen once it has answered.
+fn press(typed: Str) -> Text {
+  Stdin.after(0s, typed)
+  _ = tasks.sleep(500ms)
+  var pane = tui.Pane.new(80, 24, 0)
+  _ = pane.push(Stdout.out)
+  pane.frame(0).text()
+}
+
+// Runs the game beside a player, and then quits it. Returns the exit code.
+fn run_with(arguments: Str, player: concurrent fn()) -> u8 {
+  Env.arguments = arguments.words().map(word => copy word)
+  (code, _) = tasks.all(main, () => {
+    _ = tasks.sleep(500ms)
+    player()
+    Stdin.after(0s, "q")
+  })
+
+  code
+}
+
+test "h does nothing once the level is lost or won" {
+  run_as_written()
+  _ = run_with("--seed 1 --level 1", () => {
+    expect press("\r").contains("Out of moves")
+    after_a_loss = press("hu")
+    expect press(level_1).contains("You earned 3 stars.")
+    after_a_win = press("hr")
+    for screen in [after_a_loss, after_a_win] {
+      expect not screen.contains("aim") and screen.contains("You can earn up to 3 stars.")
+    }
+  })
+
+  expect store.load().progress.of(levels.LevelId { seed: 1, number: 1 }).hints == 0
+}
+
+test "the hints win the highest level, and n then opens level 1" {
+  run_as_written()
+  _ = run_with("--seed 1 --level 4294967295", () => {
+    moves = "+2 one on Eli, then +4 branch on Bea, then +3 branch on Bea, then +1 branch on Bea, then +3 one on Cy."
+    expect press("hhhhhh").words().list().join(" ").contains("From the start: {moves}")
+    expect press(winning_keys(App.new(1, 4294967295))).contains("You earned 1 star")
+    expect press("n").contains("Level 1  seed 1 ")
+
+    list = press("l").words().list().join(" ")
+    for number in 1..=9 { expect list.contains("Level {number} not won") }
+    expect list.contains("Level 4294967295 1 star") and list.contains("Total: 1 star")
+  })
+
+  expect Stdout.out.ends_with("To carry on, pass --seed 1 --level 1\n")
+}
+
+const warning = "Progress isn't being saved"
+
+test "hints that couldn't be read don't count against a win, but do against the next" {
+  run_as_written()
+  _ = ends_at("--seed 1 --level 1", "hh")
+  with_hints = replace(edit Fs.files[saved_file], [])
+  _ = run_with("--seed 1 --level 1", () => {
+    at_first = press("")
+    expect at_first.contains(warning) and not at_first.contains("aim")
+    expect press(level_1).contains("You earned 3 stars.")
+
+    Fs.files[saved_file] = copy with_hints
+    _ = tasks.sleep(1s)
+    mended = press("")
+    expect not mended.contains(warning) and mended.contains("You earned 3 stars.")
+
+    replay = press("r")
+    expect replay.contains("Best: 3 stars. You can earn up to 1 star.")
+    expect replay.contains("From the start: +4 one on Bea.")
+  })
+}
+
+test "quitting says that the last save failed, even with nothing new to save" {
+  run_as_written()
+  code = run_with("--seed 1 --level 1", () => {
+    Fs.files[saved_file] = []
+    _ = tasks.sleep(3s)
+    expect press("").contains("Level 1") and not Stdout.out.contains(warning)
+  })
+
+  expect code == 0 and Log.lines == [not_understood] and Fs.files[saved_file].is_empty()
+  expect Stdout.out.ends_with("To carry on, pass --seed 1 --level 1\n")
 }
