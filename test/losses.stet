@@ -1,5 +1,6 @@
 // Plays the built program, meddles with its progress, and checks that nothing is lost unsaid.
 import exec
+import file_details
 import io
 import net { Net }
 import tasks
@@ -87,6 +88,19 @@ fn a_win_outlasts_a_stalled_terminal(is_stopped: Bool, signal: SignalKind) {
   check_the_win_was_kept()
 }
 
+fn only_a_rare_signal_ends_a_game_that_ignores_it() {
+  forget_progress()
+  script = `trap "" TERM HUP USR1; exec "$PROGRAM" --seed 1 --level 1`
+  var player = Player.opening("sh -c {exec.any_argument(script)}", 1, 1)
+  older = io.read(saved_file)
+  for signal in [SignalKind.term, :hup] { _ = Exec.signal(player.child, signal, false) }
+  player.play_one(4, bea)
+  player.sees("You earned 3 stars")
+  io.save(saved_file, older)
+  stop(edit player, :signal(:usr1), [carry_on])
+  check_the_win_was_kept()
+}
+
 fn a_deleted_file_is_saved_again(how: Stop, deleted: Path) {
   var (player, _) = win_the_first_level()
   io.remove_tree(deleted)
@@ -131,6 +145,39 @@ fn a_forgotten_seed_is_opened_by_its_next_save() {
   check_the_win_was_kept()
   second = Player.opening("{program()} --seed 2", 2, 3)
   second.sees("niceness to aim for")
+}
+
+fn a_level_thats_saved_late_counts_as_opened_then() {
+  forget_progress()
+  var first = Player.opening("{program()} --seed 1 --level 1", 1, 1)
+  var second = Player.opening("{program()} --seed 2 --level 3", 2, 3)
+  both_opened = io.read(saved_file)
+  io.save(saved_file, "")
+  first.press("l{"\x1b[B".repeat(4)}\r", "Level 5  seed 1 ")
+  first.sees("Progress isn't being saved")
+  io.save(saved_file, both_opened)
+  first.wait_for("no warning", screen => not screen.contains("isn't being saved"))
+  first.quit()
+  second.quit()
+
+  var next = Player.opening("{program()}", 1, 5)
+  next.quit()
+  next = Player.opening("{program()} --seed 2", 2, 3)
+  next.quit()
+}
+
+fn the_folder_can_be_a_link() {
+  forget_progress()
+  for folder in ["state", "elsewhere"] { io.make_folders("./{folder}") }
+  file_details.make_symlink("../elsewhere", "state/after-you")
+  var player = Player.opening("{program()} --seed 1 --level 1", 1, 1)
+  player.play_one(4, bea)
+  player.sees("You earned 3 stars")
+  if player.screen().contains("isn't being saved") { panic("it warned: {player.screen()}") }
+  stop(edit player, :key("q"), [carry_on])
+  if file_details.link_target("state/after-you") != "../elsewhere" { panic("the link changed") }
+  if io.list_names("elsewhere") != ["progress.json"] { panic("the folder has other files") }
+  check_the_win_was_kept()
 }
 
 fn the_shell_is_told_of_a_failed_save(how: Stop) {
@@ -189,6 +236,7 @@ fn main() {
   a_win_outlasts_a_stalled_terminal(true, :term)
   a_win_outlasts_a_stalled_terminal(false, :usr1)
   for signal in [SignalKind.usr1, :xcpu] { a_win_outlasts_an_older_copy(:signal(signal)) }
+  only_a_rare_signal_ends_a_game_that_ignores_it()
   for how in stops {
     a_deleted_file_is_saved_again(how, saved_file)
     a_deleted_file_is_saved_again(how, "state/after-you")
@@ -198,6 +246,8 @@ fn main() {
   quitting_opens_nothing(2, 3)
   quitting_opens_nothing(1, 4)
   a_forgotten_seed_is_opened_by_its_next_save()
+  a_level_thats_saved_late_counts_as_opened_then()
+  the_folder_can_be_a_link()
   for how in stops { the_shell_is_told_of_a_failed_save(how) }
   the_working_folder_makes_no_difference()
 }

@@ -174,6 +174,32 @@ fn a_slow_child_is_waited_for() {
   })
 }
 
+fn an_undo_mends_a_niceness_raised_from_outside() {
+  var player = Player.launch("{program()} --seed 1 --level 4", App.new(1, 4))
+  if not works_here("renice -n 10 -p {player.pids()[1]}") { return }
+  player.play_one(4, bea)
+  player.wait_for("4 in the game and 10 on the live side", screen => {
+    [bea, dot].all(id => nicenesses_shown(screen, id) == ("4", "10"))
+  })
+
+  player.state.undo()
+  player.state.play()
+  player.replace_family("u\r")
+  if player.state.game.family.workers.map(worker => worker.niceness) != [0, 4, 0, 4] {
+    panic("the workers were checked against another position")
+  }
+}
+
+// A worker's niceness in the Nice column, and on the live side of the row below.
+fn nicenesses_shown(screen: Str, id: WorkerId) -> (Str, Str)? {
+  lines = screen.lines()
+  at = try lines.find_where(line => line.words().has(board.name(id)))
+  (
+    try lines[at].cut_text(board.name(id)).1?.words().first(),
+    try lines[at + 1].cut_text(" nice ").1,
+  )
+}
+
 fn plays_only_where_moves_change_the_real_shares() {
   if not works_here("chrt --idle 0 true") { return }
   refusal = "it was started under a scheduling policy that ignores niceness, but has to start under the normal or batch policy"
@@ -304,6 +330,7 @@ fn main() {
   a_child_is_killed_at_birth()
   for victim in 0..7 { only_the_branch_is_lost_at_birth(victim) }
   a_slow_child_is_waited_for()
+  an_undo_mends_a_niceness_raised_from_outside()
   plays_without_special_rights()
   workers_rest_while_suspended()
   nobody_outlives_a_suspended_game()
