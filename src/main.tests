@@ -3,6 +3,7 @@ import exec { FakeExec, FakeStreams, Script, Scripts }
 import sim
 import sockets { FakeSignals }
 import system { FakeDisk, FakeEnv, FakeLog, FakeStdin, FakeStdout }
+import tasks
 import unix { FakeProcess, FakeTerminal }
 import extra/tui
 import ./keys { down, level_1, level_2, up }
@@ -376,7 +377,7 @@ fn Meddling.apply(self, older: [u8]) {
 
 // What a start with no options would open.
 fn plain_start() -> App {
-  carry_on(Options { level: none, seed: none, new: false, worker: none })
+  open_first_level(Options { level: none, seed: none, new: false, worker: none })
 }
 
 test "a win or a hint is saved again at the end, with my place, whatever became of the file" {
