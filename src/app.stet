@@ -8,17 +8,17 @@ import ./progress { Progress }
 import ./rulebook
 import ./stars { Stars, Win }
 
-// `opened` has this run's levels, in the order that they were opened. `attempt` counts the games
-// that have been started, on any level, and an undo starts one that has the earlier moves made.
-// `win` is this attempt's, once it has been scored. `list_selection` is none unless the level list
-// is open. While `needs_sync` is true, there's something that the screen mustn't show until
-// progress has been shared with the other games.
+// `unsaved_openings` has the levels that were opened since the last save that worked, in order.
+// `attempt` counts the games that have been started, on any level, and an undo starts one that has
+// the earlier moves made. `win` is this attempt's, once it has been scored. `list_selection` is
+// none unless the level list is open. While `needs_sync` is true, there's something that the screen
+// mustn't show until progress has been shared with the other games.
 pub type App {
   pub readonly level: Level,
   pub readonly par: Size,
   pub readonly game: Game,
   pub readonly progress: Progress,
-  pub readonly opened: List<LevelId>,
+  pub readonly unsaved_openings: List<LevelId>,
   pub readonly attempt: Int = 1,
   pub readonly win: Win? = none,
   pub readonly card: Size = 0,
@@ -54,7 +54,13 @@ pub type App {
 pub fn App.new(seed: u32, number: LevelNumber, take progress: Progress = Progress.new()) -> App {
   level = levels.generate(seed, number)
   progress.raise(level.id())
-  App { game: Game.new(level.puzzle), par: par.of(level), opened: [level.id()], level, progress }
+  App {
+    game: Game.new(level.puzzle),
+    par: par.of(level),
+    unsaved_openings: [level.id()],
+    level,
+    progress,
+  }
 }
 
 // The first hint gives the nicenesses to aim for, and each later one gives a move.
@@ -86,9 +92,12 @@ pub fn App.open(edit self, number: LevelNumber) {
   claim every id: LevelId { @progress.of(id) == (old @progress).of(id) }
   claim @game.played.is_empty() and @attempt > old @attempt
 
-  opened = @opened + [LevelId { seed: @level.seed, number }]
-  self = App { ..App.new(@level.seed, number, @progress), opened, attempt: @attempt + 1 }
+  unsaved_openings = @unsaved_openings + [LevelId { seed: @level.seed, number }]
+  self = App { ..App.new(@level.seed, number, @progress), unsaved_openings, attempt: @attempt + 1 }
 }
+
+// An opening is saved just once, so that it can't overtake another game's later one.
+pub fn App.forget_openings(edit self) { @unsaved_openings.clear() }
 
 pub fn App.open_list(edit self) {
   @list_selection = @level.number

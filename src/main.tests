@@ -502,21 +502,21 @@ test "it says nothing if the empty file is moved away just in time" {
   expect Log.lines.is_empty() and store.load().progress.total(1) == 3
 }
 
-table Trouble | reason: Str? {
-  nothing     | none
-  damaged     | "after-you/progress.json can't be understood"
-  denied      | "access is denied"
-  disk_full   | "the disk is full"
-  held_long   | "its file is busy, perhaps with a suspended game"
-  held_a_bit  | none
+table Obstacle | reason: Str? {
+  nothing      | none
+  damaged      | "after-you/progress.json can't be understood"
+  denied       | "access is denied"
+  disk_full    | "the disk is full"
+  held_long    | "its file is busy, perhaps with a suspended game"
+  held_a_bit   | none
 }
 
 test "however play ends, the win is saved, or else the shell is told once why it wasn't" {
   run_as_written()
-  (trouble, stop) = (each(Trouble.all), each(all_stops))
+  (obstacle, stop) = (each(Obstacle.all), each(all_stops))
   _ = play_and_stop(level_1, stop, older => {
     Fs.files[saved_file] = copy older
-    match trouble {
+    match obstacle {
       :nothing => {}
       :damaged => Fs.files[saved_file].truncate(20)
       :denied => Fs.denied = [saved_file]
@@ -526,7 +526,7 @@ test "however play ends, the win is saved, or else the shell is told once why it
     }
   })
 
-  if trouble.reason is some(reason) {
+  if obstacle.reason is some(reason) {
     expect Log.lines == ["after-you: progress wasn't saved: {reason}"]
   } else {
     expect Log.lines.is_empty() and store.load().progress.total(1) == 3

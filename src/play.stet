@@ -12,7 +12,7 @@ import ./view
 pub fn until_stopped(edit state: App, edit workers: Crew, edit saves: Store) -> ui.Ending {
   options = ui.Options { uses_mouse: false }
   ui.run_without_undo(options, (edit provider) => with ui.View = edit provider {
-    if state.needs_sync or (saves.trouble is not none and ui.every("save again", 1s)) {
+    if state.needs_sync or (saves.failure is not none and ui.every("save again", 1s)) {
       saves.sync(edit state)
     }
 
@@ -22,7 +22,7 @@ pub fn until_stopped(edit state: App, edit workers: Crew, edit saves: Store) -> 
       workers.measure(ui.elapsed())
     }
 
-    view.show(edit state, workers.live, saves.trouble)
+    view.show(edit state, workers.live, saves.failure?.reason())
     if ui.is_pressed(:char('z'), mods: :ctrl) {
       workers.pause_while(() => { _ = ScreenIo.suspend() })
 

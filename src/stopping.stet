@@ -48,8 +48,8 @@ pub fn play_to_the_end(edit state: App) -> Outcome {
   }
 
   // This comes first, since the workers can be slow to go, and Ctrl-C is a signal again.
-  if saves.trouble is some(reason) {
-    Log.line("after-you: progress wasn't saved: {system.unquoted_line(reason)}")
+  if saves.failure is some(failure) {
+    Log.line("after-you: progress wasn't saved: {system.unquoted_line(failure.reason())}")
   }
 
   workers.dismiss()

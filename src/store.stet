@@ -25,7 +25,17 @@ pub fn Saved.level_to_carry_on(self, seed: u32) -> LevelNumber {
 // Half of the two seconds for which a suspended game may hold this one up.
 const patience = 1s
 
-type Problem = no_home | not_understood
+// Why progress couldn't be saved. `held_up` means that another game kept this one out.
+pub type Failure = no_home | not_understood | held_up | other(Text)
+
+pub fn Failure.reason(self) -> Text {
+  match self {
+    :no_home => "no absolute path in XDG_STATE_HOME or HOME"
+    :not_understood => "after-you/progress.json can't be understood"
+    :held_up => "its file is busy, perhaps with a suspended game"
+    :other(reason) => reason
+  }
+}
 
 // A relative path counts as not set, or each working folder would have progress of its own.
 fn if_absolute(take path: Path?) -> Path? {
@@ -35,7 +45,7 @@ fn if_absolute(take path: Path?) -> Path? {
 fn folder() -> Path {
   if_absolute(settings.path("XDG_STATE_HOME/after-you"))
     else if_absolute(settings.path("HOME/.local/state/after-you"))
-    else fail Problem.no_home
+    else fail Failure.no_home
 }
 
 fn file() -> Path { "{folder()}/progress.json" }
@@ -43,7 +53,7 @@ fn file() -> Path { "{folder()}/progress.json" }
 // `contents` is none if nothing has been saved yet.
 fn decode(contents: [u8]?) -> Saved {
   bytes = contents else return Saved.new()
-  json.decode_saved<Saved>(bytes) catch _ { fail Problem.not_understood }
+  json.decode_saved<Saved>(bytes) catch _ { fail Failure.not_understood }
 }
 
 pub fn load() -> Saved {
@@ -87,13 +97,8 @@ fn save(progress: Progress, opened: [LevelId], current: LevelId, wait: Duration)
   )
 }
 
-// `trouble` says why the last save failed, and `is_held_up` that it was kept out by another game.
-// The opening of a level is saved just once, so that it can't overtake another game's later one.
-pub type Store {
-  pub readonly trouble: Text? = none,
-  is_held_up: Bool = false,
-  openings_saved: Size = 0,
-}
+// `failure` is that of the latest sync, or none if it saved everything.
+pub type Store { pub readonly failure: Failure? = none }
 
 pub fn Store.new() -> Store { Store {} }
 
@@ -101,30 +106,36 @@ pub fn Store.new() -> Store { Store {} }
 pub fn Store.sync(edit self, edit state: App) {
   claim not state.needs_sync
 
-  // Unless it has trouble to tell of, it has saved every star and hint that the game knows of.
-  claim if @trouble is none {
+  // Unless it has a failure to tell of, it has saved every star and hint that the game knows of.
+  claim if @failure is none {
     load returned _ and last save(kept, _, _, _) returned _ and identical(kept, state.progress)
   }
 
-  wait = if @is_held_up { 0s } else { patience }
-  (@trouble, @is_held_up) = (none, false)
-  {
-    saved = load() catch e {
-      state.catch_up(Progress.new())
-      fail e
-    }
-
-    state.catch_up(saved.progress)
-    save(state.progress, state.opened[@openings_saved..], state.level.id(), wait)
-    @openings_saved = state.opened.size
-  } catch e {
-    @is_held_up = e is io.Error { reason: :busy, .. }
-    @trouble = match e {
-      io.Error(_) if @is_held_up => "its file is busy, perhaps with a suspended game"
-      io.Error(cause) => "{cause.reason}"
-      Problem(:not_understood) => "after-you/progress.json can't be understood"
-      Problem(:no_home) => "no absolute path in XDG_STATE_HOME or HOME"
-      settings.Invalid(cause) => "{cause}"
+  wait = @time_to_wait()
+  @failure = none
+  load_and_save(edit state, wait) catch e {
+    @failure = match e {
+      Failure(known) => known
+      io.Error { reason: :busy, .. } => :held_up
+      io.Error(cause) => :other("{cause.reason}")
+      settings.Invalid(cause) => :other("{cause}")
     }
   }
+}
+
+// A game that has held this one up isn't waited for again until it has let go.
+fn Store.time_to_wait(self) -> Duration {
+  if @failure is some(:held_up) { 0s } else { patience }
+}
+
+fn load_and_save(edit state: App, wait: Duration) {
+  saved = load() catch e {
+    // There's nothing to take in, but play goes on, so a win still has to be scored.
+    state.catch_up(Progress.new())
+    fail e
+  }
+
+  state.catch_up(saved.progress)
+  save(state.progress, state.unsaved_openings, state.level.id(), wait)
+  state.forget_openings()
 }

@@ -51,7 +51,7 @@ test "progress goes under XDG_STATE_HOME, or else under the home folder, and now
   )
   _ = Env.vars.swap_remove("XDG_STATE_HOME")
   if state_home is some(value) { Env.vars["XDG_STATE_HOME"] = value }
-  expect Player.start(1).saves.trouble is none and Fs.files.keys() == [expected]
+  expect Player.start(1).saves.failure is none and Fs.files.keys() == [expected]
 }
 
 test "however two games take turns, the best stars and the most hints are kept" (
@@ -86,9 +86,9 @@ test "however two games take turns, the best stars and the most hints are kept" 
 fn hint_and_win(number: SmallLevel) {
   var player = Player.start(number)
   player.act(:hint)
-  if player.saves.trouble is none { Log.line("{number} hints {player.state.hints()}") }
+  if player.saves.failure is none { Log.line("{number} hints {player.state.hints()}") }
   player.act(:win)
-  if player.saves.trouble is none { Log.line("{number} stars {player.state.best()}") }
+  if player.saves.failure is none { Log.line("{number} stars {player.state.best()}") }
 }
 
 test "what was shown as saved outlasts games at once, kills, a failing disk and a power cut" {
@@ -119,7 +119,7 @@ test "a file that can't be understood is left untouched, and this run still has 
 
   var player = Player.start(1)
   player.act(:win)
-  expect player.saves.trouble == "after-you/progress.json can't be understood"
+  expect player.saves.failure?.reason() == "after-you/progress.json can't be understood"
   expect player.state.best() == 3 and Fs.files.values() == [damaged.into_bytes()]
 }
 
@@ -128,16 +128,16 @@ test "so is one that can't be read or written, and all is saved once it can be" 
   before = copy Fs.files
   if each(true, false) { Fs.denied = [saved_file] } else { Fs.free_bytes = 0 }
   for action in [Action.win, :open(2), :hint] { player.act(action) }
-  expect player.saves.trouble is not none and Fs.files == before
+  expect player.saves.failure is not none and Fs.files == before
 
   (Fs.denied, Fs.free_bytes) = ([], 1_000_000)
   player.saves.sync(edit player.state)
-  expect player.saves.trouble is none and on_disk(1).stars == 3 and on_disk(2).hints == 1
+  expect player.saves.failure is none and on_disk(1).stars == 3 and on_disk(2).hints == 1
 }
 
 test "with no home, nothing is written" {
   Env.vars.clear()
-  expect Player.start(1).saves.trouble == "no absolute path in XDG_STATE_HOME or HOME"
+  expect Player.start(1).saves.failure?.reason() == "no absolute path in XDG_STATE_HOME or HOME"
   expect Fs.files.is_empty()
 }
 
@@ -151,7 +151,7 @@ test "a game that's stuck in a save holds this one up just once, and its hints s
       began = Clock.monotonic()
       for action in [Action.win, :list, :open(2), :hint, :hint] { player.act(action) }
       expect Clock.monotonic() - began < 2s
-      expect player.saves.trouble == "its file is busy, perhaps with a suspended game"
+      expect player.saves.failure?.reason() == "its file is busy, perhaps with a suspended game"
     },
     () => io.save_with("/state/after-you/progress.json", add => {
       add(io.read("/state/after-you/progress.json"))
@@ -160,7 +160,7 @@ test "a game that's stuck in a save holds this one up just once, and its hints s
   )
 
   player.saves.sync(edit player.state)
-  expect player.saves.trouble is none and on_disk(1).stars == 2 and on_disk(2).hints == 2
+  expect player.saves.failure is none and on_disk(1).stars == 2 and on_disk(2).hints == 2
 }
 
 test "a hint or a win doesn't make its level the one last opened" {
@@ -243,6 +243,6 @@ test "whatever the variables hold, it's the first absolute one that's used, or e
   if expected is some(path) {
     expect file().display() == system.any_path(path).display()
   } else {
-    expect Player.start(1).saves.trouble is not none and Fs.changes_tried == 0
+    expect Player.start(1).saves.failure is not none and Fs.changes_tried == 0
   }
 }

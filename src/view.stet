@@ -16,7 +16,7 @@ const bold = Style { bold: true }
 const faint = Style { dim: true }
 
 // This runs again after every key or timer, so it changes the state only inside a handler.
-pub fn show(edit state: App, live: Live, save_trouble: Str? = none) {
+pub fn show(edit state: App, live: Live, save_failure: Str? = none) {
   ui.with_size((columns, rows) => {
     rows_needed = board.height(state) + rows_around_board
     if columns < columns_needed or rows < rows_needed {
@@ -24,9 +24,9 @@ pub fn show(edit state: App, live: Live, save_trouble: Str? = none) {
     }
 
     if state.list_selection is some(selected) {
-      list_page(state, selected, save_trouble)
+      list_page(state, selected, save_failure)
     } else {
-      page(state, live, save_trouble)
+      page(state, live, save_failure)
     }
   })
 
@@ -39,13 +39,13 @@ pub fn show(edit state: App, live: Live, save_trouble: Str? = none) {
   if ui.is_pressed(:char('q')) { ui.quit() }
 }
 
-fn list_page(state: App, selected: LevelNumber, save_trouble: Str?) {
+fn list_page(state: App, selected: LevelNumber, save_failure: Str?) {
   ui.column(height: :fill, padding: (1, 0), () => {
     title(state, "Levels", () => {
       ui.label("Total: {stars.text(state.progress.total(state.level.seed))}", style: bold)
     })
 
-    save_warning(save_trouble)
+    save_warning(save_failure)
     level_list.show(state, selected)
     ui.label("↑↓ level  Enter open  l back  q quit", style: faint)
   })
@@ -58,14 +58,14 @@ fn handle_list_keys(edit state: App, selected: LevelNumber) {
   if ui.is_pressed(:char('l')) { state.close_list() }
 }
 
-fn page(state: App, live: Live, save_trouble: Str?) {
+fn page(state: App, live: Live, save_failure: Str?) {
   ui.column(height: :fill, padding: (1, 0), () => {
     title(state, "Level {state.level.number}", () => {
       ui.label("par {state.par}")
       ui.label("{state.game.moves_left().with_noun("move", "moves")} left", style: bold)
     })
 
-    save_warning(save_trouble)
+    save_warning(save_failure)
     ui.column(gap: 1, () => {
       ui.canvas(
         height: :fixed(board.height(state)),
@@ -116,8 +116,8 @@ fn title(state: App, heading: Str, on_the_right: fn()) {
 }
 
 // The screen has no row to spare, so this takes the blank one under the title.
-fn save_warning(trouble: Str?) {
-  reason = trouble else return ui.label("")
+fn save_warning(failure: Str?) {
+  reason = failure else return ui.label("")
   ui.label("Progress isn't being saved: {reason}", style: Style { color: :red })
 }
 

@@ -328,7 +328,7 @@ test "a long list scrolls, and keeps the selection and the total in view" {
   }
 }
 
-test "everything fits at once, with the longest numbers, every hint and both kinds of trouble" {
+test "everything fits at once, with the longest numbers, every hint and both warnings" {
   var state = App.new(u32.max_value(), 4294967295), session = ui.Session.new((80, 24))
   session.send_keys("hhhhhh")
   screen = session
