@@ -1,4 +1,4 @@
-import ./meter { Stat }
+import ./proc { Stat }
 
 // The living workers have had these ticks in a second.
 fn live_with(state: App, ticks: [u8]) -> Live {

@@ -7,8 +7,9 @@ import system
 import unix { Process }
 import ./family { Worker, WorkerId }
 import ./game { Game }
-import ./meter { Meter, Stat }
+import ./meter { Meter }
 import ./orders
+import ./proc { Stat }
 import ./worker { Started }
 
 // The workers of one attempt. They all print to `output`. `watched` has every pid that's known,
@@ -113,7 +114,7 @@ pub fn Crew.measure(edit self, time: Duration) {
   var found = Map<WorkerId, Stat>()
   for id, pid in running.watched {
     if @live.lost.has(id) { continue }  // Its pid may be someone else's by now.
-    stat = meter.read_stat(pid) catch e {
+    stat = proc.read_stat(pid) catch e {
       if @live.trouble is none { @live.trouble = "{e}" }
       continue
     }

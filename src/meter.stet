@@ -1,42 +1,7 @@
 // Measures what the workers really get, from /proc. It's only for show, and has no say in who wins.
-import io
 import ./family { WorkerId }
+import ./proc { Stat, tick }
 import ./weights { Share, share }
-
-// What /proc/PID/stat says of a process. `ticks` is all the processor time that it has had.
-pub data Stat { niceness: Int, ticks: Size, start_time: Int, has_exited: Bool }
-
-// /proc counts in hundredths of a second, whatever the kernel's own tick is.
-const tick = 10ms
-
-// The name in parentheses can hold anything, so a stat line's fields are counted from its end.
-pub fn fields_after_name(line: [u8]) -> List<[u8]>? {
-  (_, rest) = line.cut_last(')')
-  (try rest).words().list()
-}
-
-pub fn parse_stat(line: [u8]) -> Stat? {
-  fields = try fields_after_name(line)
-  if fields.size < 20 { return none }
-  Stat {
-    niceness: try fields[16].to_int(),
-    ticks: try Size.of(try (try fields[11].to_int()).checked_add(try fields[12].to_int())),
-    start_time: try fields[19].to_int(),
-    has_exited: fields[0] == "Z" or fields[0] == "X",
-  }
-}
-
-// Returns none if there's no such process.
-pub fn read_stat(pid: Int) -> Stat? {
-  path: Path = "/proc/{pid}/stat"
-  line = io.read(path) catch e {
-    // If the process goes between the open and the read, Linux reports a different error.
-    if e.reason is :missing or not io.exists(path) { return none }
-    fail e
-  }
-
-  parse_stat(line) else fail io.error(path, :invalid)
-}
 
 // A longer window is steadier, and a shorter one shows outside load sooner.
 const longest_window = 4s

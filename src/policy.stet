@@ -1,6 +1,6 @@
 // The scheduling policy that this process runs under, which its workers would inherit.
 import io
-import ./meter
+import ./proc
 
 // These are Linux's numbers.
 const normal = 0
@@ -11,5 +11,5 @@ pub fn heeds_niceness(policy: Int) -> Bool { policy == normal or policy == batch
 // Returns none if it can't be found out, for whatever reason.
 pub fn current() -> Int? {
   line = io.read("/proc/self/stat") catch _ { return none }
-  (try (try meter.fields_after_name(line)).get(38)).to_int()
+  proc.parse_policy(line)
 }

@@ -2,7 +2,7 @@
 import ./family { WorkerId }
 import ./keys { down, long_way, right, short_way, up }
 import ./levels { LevelId }
-import ./meter { Stat }
+import ./proc { Stat }
 import ./progress { Progress }
 
 // Returns the text on the screen after these keys are typed.
