@@ -1,29 +1,14 @@
 import ./proc { Stat }
+import ./samples { Busy, live_with }
 
-// The living workers have had these ticks in a second.
-fn live_with(state: App, ticks: [u8]) -> Live {
-  var live = Live { cpu: 3 }
-  for second in 0..=1 {
-    var found = Map<WorkerId, Stat>()
-    for id, worker in state.game.family.workers {
-      live.pids[id] = 70 + id
-      found[id] = Stat {
-        niceness: worker.niceness,
-        ticks: second * ticks[id],
-        start_time: 1,
-        has_exited: false,
-      }
-    }
-
-    live.meter.record(1s * second, found)
+// The board, when the living workers have had these ticks in a second.
+fn drawn(state: App, ticks: [u8], columns: Int = 78) -> Frame {
+  var frame = Frame.new((columns, height(state))), workers = List<Busy?>()
+  for id, worker in state.game.family.workers {
+    workers.push(Busy { ticks: ticks[id], niceness: worker.niceness })
   }
 
-  live
-}
-
-fn drawn(state: App, ticks: [u8], columns: Int = 78) -> Frame {
-  var frame = Frame.new((columns, height(state)))
-  draw(edit frame, state, live_with(state, ticks))
+  draw(edit frame, state, live_with(workers))
   frame
 }
 

@@ -4,6 +4,29 @@ import ./keys { down, long_way, right, short_way, up }
 import ./levels { LevelId }
 import ./proc { Stat }
 import ./progress { Progress }
+import ./samples { Busy, live_with }
+
+// The view and all that it's given. `scores_wins` stands in for the store, which would score them.
+type Display {
+  state: App,
+  session: ui.Session = ui.Session.new((80, 24)),
+  live: Live = Live { cpu: 3 },
+  save_failure: Text? = none,
+  scores_wins: Bool = true,
+}
+
+fn Display.render(edit self) -> tui.Frame {
+  @session.render((edit provider) => with ui.View = edit provider {
+    if @scores_wins { @state.catch_up(Progress.new()) }
+    show(edit @state, @live, @save_failure)
+  })
+}
+
+// Types these keys, and returns the text on the screen.
+fn Display.press(edit self, typed: Str) -> Text {
+  @session.send_keys(typed)
+  @render().text()
+}
 
 // Returns the text on the screen after these keys are typed.
 fn screen_after(
@@ -12,14 +35,8 @@ fn screen_after(
   live: Live = Live { cpu: 3 },
   seed: u32 = 1,
 ) -> Text {
-  var state = App.new(seed, level_number), session = ui.Session.new((80, 24))
-  session.send_keys(typed)
-  session
-    .render((edit provider) => with ui.View = edit provider {
-      state.catch_up(Progress.new())
-      show(edit state, live)
-    })
-    .text()
+  var display = Display { state: App.new(seed, level_number), live }
+  display.press(typed)
 }
 
 // Returns a worker's two rows, without their bars and with one space between words.
@@ -153,46 +170,26 @@ test "the largest family fits in 80 by 24, drawn as a tree" {
 }
 
 test "any keys can be pressed, on a screen of any size" (choices: List<u8>, columns: u8, rows: u8) {
-  var state = App.new(1, 4), session = ui.Session.new((columns, rows % 40))
-  _ = session.render((edit provider) => with ui.View = edit provider {
-    show(edit state, Live { cpu: 3 })
-  })
-
+  session = ui.Session.new((columns, rows % 40))
+  var display = Display { state: App.new(1, 4), session, scores_wins: each(true, false) }
+  _ = display.render()
   for choice in choices.first_items(20) {
-    events = session.active_events()
-    session.send_event(events[choice % events.size])
-    frame = session.render((edit provider) => with ui.View = edit provider {
-      show(edit state, Live { cpu: 3 })
-    })
-
-    expect frame.columns == columns
+    events = display.session.active_events()
+    display.session.send_event(events[choice % events.size])
+    expect display.render().columns == columns
   }
-}
-
-// Ada has had these ticks in a second, and so has Bea unless she's gone.
-fn live_with(ada: Size, bea: Size?) -> Live {
-  var live = Live { cpu: 3, pids: Map.of_pairs([(0, 70), (1, 71)]) }
-  if bea is none { live.lost.add(1) }
-  for second in 0..=1 {
-    stat = Stat { niceness: 0, ticks: second * ada, start_time: 1, has_exited: false }
-    var found = Map<WorkerId, Stat>()
-    found[0] = stat
-    if bea is some(ticks) { found[1] = Stat { ..stat, ticks: second * ticks } }
-    live.meter.record(1s * second, found)
-  }
-
-  live
 }
 
 test "live shares stand beside the predicted ones" {
-  screen = screen_after(1, "", live_with(26, 24))
+  screen = screen_after(1, "", live_with([Busy { ticks: 26 }, Busy { ticks: 24 }]))
   expect rows_of("Bea", screen) == "Bea 0 50.0% → 55.5% 48.0% / 29.2% pid 71 nice 0"
   expect screen.contains("processor 3, and get 50% of it")
 }
 
 test "live shares neither win a level nor spoil a win" {
-  expect not screen_after(1, "", live_with(71, 29)).contains("Solved!")
-  screen = screen_after(1, "{down}{right}\r", live_with(100, none))
+  on_target = live_with([Busy { ticks: 71 }, Busy { ticks: 29 }])
+  expect not screen_after(1, "", on_target).contains("Solved!")
+  screen = screen_after(1, "{down}{right}\r", live_with([Busy { ticks: 100 }, none]))
   expect screen.contains("Solved!") and screen.contains("pid 71 is gone")
 }
 
@@ -257,16 +254,12 @@ test "a level keeps its best stars through a worse replay" {
 
 test "it says so if the terminal is too small" {
   (size, fits) = each(((80, 24), true), ((79, 24), false), ((80, 23), false))
-  var state = App.new(1, 9), session = ui.Session.new(size)
-  frame = session.render((edit provider) => with ui.View = edit provider {
-    show(edit state, Live { cpu: 3 })
-  })
-
-  expect frame.text().contains("at least 80 by 24") != fits
+  var display = Display { state: App.new(1, 9), session: ui.Session.new(size) }
+  expect display.render().text().contains("at least 80 by 24") != fits
 }
 
 test "a child who's born to a killed parent isn't said to be starting" {
-  var live = live_with(100, none)
+  var live = live_with([Busy { ticks: 100 }, none])
   live.pids[2] = 72
   expect rows_of("Dot", screen_after(4, "{down}\r", live)).contains("never started")
 }
@@ -312,35 +305,26 @@ test "other keys do nothing in the list, and l returns to the attempt as it was"
 
 test "a long list scrolls, and keeps the selection and the total in view" {
   numbers = List.filled_by(40, i => LevelNumber(i + 1)) + [4294967295]
-  var opened = Progress.new(), session = ui.Session.new((80, 24))
+  var opened = Progress.new()
   for number in numbers { opened.raise(LevelId { seed: 1, number }) }
   opened.raise(LevelId { seed: 2, number: 41 }, stars: 3)
-  var state = App.new(1, 4294967295, opened)
-  session.send_keys("l")
+  var display = Display { state: App.new(1, 4294967295, opened) }
+  _ = display.press("l")
   for number in numbers {
-    session.send_keys(down)
-    screen = session
-      .render((edit provider) => with ui.View = edit provider { show(edit state, Live { cpu: 3 }) })
-      .text()
-
+    screen = display.press(down)
     expect screen.contains("▸ Level {number} ") and screen.count("not won") == 21
     expect screen.contains("Total: 0 stars") and screen.contains("q quit")
   }
 }
 
 test "everything fits at once, with the longest numbers, every hint and both warnings" {
-  var state = App.new(u32.max_value(), 4294967295), session = ui.Session.new((80, 24))
-  session.send_keys("hhhhhh")
-  screen = session
-    .render((edit provider) => with ui.View = edit provider {
-      show(
-        edit state,
-        Live { cpu: 3, trouble: "no luck" },
-        "after-you/progress.json can't be understood",
-      )
-    })
-    .text()
+  var display = Display {
+    state: App.new(u32.max_value(), 4294967295),
+    live: Live { cpu: 3, trouble: "no luck" },
+    save_failure: "after-you/progress.json can't be understood",
+  }
 
+  screen = display.press("hhhhhh")
   expect screen.count("aim") == 7 and screen.count("then") == 4 and not screen.contains("…")
   for part in ["5 moves left", "being saved: after-you/", "up to 1 star", "no luck", "q quit"] {
     expect screen.contains(part)
