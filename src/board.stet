@@ -2,9 +2,9 @@
 // share.
 import extra/tui { Color, Frame, Style }
 import ./app { App }
-import ./crew { Live }
 import ./family { Family, Worker, WorkerId }
 import ./game { is_on_target, max_workers }
+import ./live { Live }
 import ./weights { Share, percent }
 
 const names: [Str; max_workers] = ["Ada", "Bea", "Cy", "Dot", "Eli", "Flo", "Gus"]
@@ -159,19 +159,17 @@ fn draw_preview(
 
 fn draw_live(edit frame: Frame, row: Int, live: Live, scale: Scale, id: WorkerId, worker: Worker) {
   column = scale.live_column()
-  pid = live.pids.get(id) else {
-    if live.may_start(id, worker) { return frame.put(column, row, "starting", faint) }
-    return frame.put(column, row, "never started", missing_style)
+  match live.fate(id, worker.ancestors) {
+    :starting => frame.put(column, row, "starting", faint)
+    :never_started => frame.put(column, row, "never started", missing_style)
+    :gone(pid) => frame.put(column, row, "pid {pid} is gone", missing_style)
+    :unread(_) => frame.put(column, row, "measuring", faint)
+    :running(pid, niceness) => {
+      frame.put(column, row + 1, "pid {pid}  nice {niceness}", faint)
+      usage = live.meter.usage() else return frame.put(column, row, "measuring", faint)
+      draw_bar(edit frame, column, row, scale, usage.shares[id], :lower, live_color)
+    }
   }
-
-  if live.lost.has(id) {
-    return frame.put(column, row, "pid {pid} is gone", missing_style)
-  }
-
-  stat = live.meter.latest(id) else return frame.put(column, row, "measuring", faint)
-  frame.put(column, row + 1, "pid {pid}  nice {stat.niceness}", faint)
-  usage = live.meter.usage() else return frame.put(column, row, "measuring", faint)
-  draw_bar(edit frame, column, row, scale, usage.shares[id], :lower, live_color)
 }
 
 // A bar fills half of its row, so that a prediction touches its target and not the next worker's.

@@ -116,10 +116,14 @@ fn Processes.kill(edit self, members: Family, victim: WorkerId) {
 }
 
 fn Processes.as_seen(self) -> Live {
-  var live = Live { cpu: 3, pids: Map.of(@started.keys(), id => (id, 70 + Int(id))) }
-  live.lost = @started.difference(@running)
+  var live = Live.new(3), found = Map<WorkerId, Stat?>()
   stat = Stat { niceness: 0, ticks: 0, start_time: 1, has_exited: false }
-  live.meter.record(0s, Map.of(@running.keys(), id => (id, stat)))
+  for id in @started {
+    live.hear(samples.hello(id))
+    found[id] = if @running.has(id) { stat } else { none }
+  }
+
+  live.record(0s, found)
   live
 }
 

@@ -5,46 +5,24 @@ import net
 import streams { LineReader }
 import system
 import unix { Process }
-import ./family { Worker, WorkerId }
+import ./family { WorkerId }
 import ./game { Game }
-import ./meter { Meter }
-import ./orders
+import ./live { Live }
+import ./orders { Notice }
 import ./proc { Stat }
 import ./worker { Started }
 
-// The workers of one attempt. They all print to `output`. `watched` has every pid that's known,
-// even if its worker hasn't said hello.
-type Running {
-  first: Started,
-  output: net.ConnId,
-  lines: LineReader,
-  watched: Map<WorkerId, Int>,
-  orders_sent: Size = 0,
-}
+// The workers of one attempt. They all print to `output`.
+type Running { first: Started, output: net.ConnId, lines: LineReader, orders_sent: Size = 0 }
 
-// What's known of the real processes. `pids` has the workers who have said hello, `lost` has those
-// who are known to have died or failed to start, and `trouble` is the first thing that went wrong.
-pub data Live {
-  cpu: Int,
-  pids: Map<WorkerId, Int> = Map(),
-  lost: Set<WorkerId> = Set(),
-  meter: Meter = Meter.new(),
-  trouble: Text? = none,
-}
-
-// Takes the last processor that this program may use, since interrupts tend to land on the first.
-fn Live.new() -> Live {
-  Live { cpu: Process.cpus().last() else panic("this program is running on something") }
-}
-
-// Whether a worker who hasn't said hello may yet do so. It takes its ancestors to start it.
-pub fn Live.may_start(self, id: WorkerId, awaited: Worker) -> Bool {
-  not @lost.has(id) and not awaited.ancestors.any(ancestor => @lost.has(ancestor))
+// The last processor that this program may use, since interrupts tend to land on the first.
+fn last_cpu() -> Int {
+  Process.cpus().last() else panic("this program is running on something")
 }
 
 pub type Crew { pub readonly live: Live, attempt: Int? = none, running: Running? = none }
 
-pub fn Crew.new() -> Crew { Crew { live: Live.new() } }
+pub fn Crew.new() -> Crew { Crew { live: Live.new(last_cpu()) } }
 
 // Brings the processes up to date with the game. A new attempt gets all new workers.
 pub fn Crew.follow(edit self, attempt: Int, game: Game) {
@@ -59,12 +37,8 @@ pub fn Crew.follow(edit self, attempt: Int, game: Game) {
   if @attempt != attempt {
     @dismiss()
     @attempt = attempt
-    @live = Live.new()
-    @running = start_first(@live.cpu) catch e {
-      @live.trouble = "{e}"
-      @live.lost.add(0)
-      none
-    }
+    @live = Live.new(last_cpu())
+    @start_first() catch e { @live.note_failed_launch("{e}") }
   }
 
   if edit @running is some(running) {
@@ -74,20 +48,20 @@ pub fn Crew.follow(edit self, attempt: Int, game: Game) {
   }
 }
 
-fn start_first(cpu: Int) -> Running? {
+fn Crew.start_first(edit self) {
   // As a tree, the family is killed as a whole, even if this program is killed first.
   options = exec.Start {
     output: :pipe,
     error: :same_as_output,
     group: :tree(0s),
     priority: 0,
-    cpus: [cpu],
+    cpus: [@live.cpu],
   }
 
   first = worker.start(0, options)
   output = Exec.stream(first.child, :output) else panic("the output is a pipe")
-  watched = Map.of_pairs([(WorkerId(0), first.pid())])
-  Running { first, output, lines: LineReader.new(system.no_limit), watched }
+  @live.hear(Notice { news: :born, worker: 0, pid: first.pid() })
+  @running = Running { first, output, lines: LineReader.new(system.no_limit) }
 }
 
 // Takes in what the workers have printed so far.
@@ -100,33 +74,24 @@ pub fn Crew.listen(edit self) {
   }) {
     line = running.lines.line()
     if orders.parse_notice(line) is some(notice) {
-      running.watched[notice.worker] = notice.pid
-      if notice.news is :hello { @live.pids[notice.worker] = notice.pid }
-    } else if @live.trouble is none {
-      @live.trouble = line.utf8_lossy()
+      @live.hear(notice)
+    } else {
+      @live.note_trouble(line.utf8_lossy())
     }
   }
 }
 
 // Looks up each worker in /proc. `time` is counted from any fixed moment.
 pub fn Crew.measure(edit self, time: Duration) {
-  running = @running else return
-  var found = Map<WorkerId, Stat>()
-  for id, pid in running.watched {
-    if @live.lost.has(id) { continue }  // Its pid may be someone else's by now.
-    stat = proc.read_stat(pid) catch e {
-      if @live.trouble is none { @live.trouble = "{e}" }
+  var found = Map<WorkerId, Stat?>()
+  for (id, pid) in @live.pids_to_look_up() {
+    found[id] = proc.read_stat(pid) catch e {
+      @live.note_trouble("{e}")
       continue
     }
-
-    if stat is some(known) { found[id] = known } else { @live.lost.add(id) }
   }
 
-  // The meter leaves out a zombie, or a stranger with a worker's pid.
-  @live.meter.record(time, found)
-  for id, _ in found {
-    if @live.meter.latest(id) is none { @live.lost.add(id) }
-  }
+  @live.record(time, found)
 }
 
 // The workers have a process group of their own, so suspending the game doesn't stop them.

@@ -5,6 +5,7 @@ import unix { FakeProcess }
 import extra/tui { Frame }
 import ./app { App }
 import ./board
+import ./live { Fate }
 import ./samples
 
 with Exec, Scripts = FakeExec.new(),
@@ -24,6 +25,9 @@ fn Crew.listen_after(edit self, time: Duration) {
   @listen()
 }
 
+// What became of the first worker, and of its child.
+fn Crew.fates(self) -> List<Fate> { [@live.fate(0, []), @live.fate(1, [0])] }
+
 test "the first worker starts at niceness 0 on one processor, and gets each order once" {
   var workers = started_with(Script { steps: [:read_to_end] }), game = Game.new(samples.puzzle())
   game.play(samples.solution()[0])
@@ -40,18 +44,18 @@ test "greetings are collected as they arrive, and forgotten at a restart" {
   })
 
   workers.listen_after(1s)
-  expect workers.live.pids.values() == [70]
+  expect workers.fates() == [:unread(70), :starting]
   workers.listen_after(2s)
-  expect workers.live.pids.values() == [70, 71] and workers.live.trouble is none
+  expect workers.fates() == [:unread(70), :unread(71)] and workers.live.trouble is none
 
   workers.follow(2, Game.new(samples.puzzle()))
-  expect workers.live.pids.is_empty() and Exec.calls.size == 2
+  expect workers.fates() == [:starting, :starting] and Exec.calls.size == 2
 }
 
 test "a child may say hello before its parent tells of its birth" {
   var workers = started_with(Script { steps: [:stdout("hello 1 71\nborn 1 71\n"), :read_to_end] })
   workers.listen_after(1s)
-  expect workers.live.pids.values() == [71] and workers.live.trouble is none
+  expect workers.fates() == [:starting, :unread(71)] and workers.live.trouble is none
 }
 
 test "a worker's complaint is kept" {
@@ -78,8 +82,7 @@ test "the workers who have said hello are looked up in /proc" {
   var workers = started_with(Script { steps: [:stdout("hello 0 70\nhello 1 71\n"), :read_to_end] })
   workers.listen_after(1s)
   workers.measure(1s)
-  expect workers.live.meter.latest(0)?.niceness == 3
-  expect workers.live.meter.latest(1) is none and workers.live.trouble is none
+  expect workers.fates() == [:running(70, 3), :gone(71)] and workers.live.trouble is none
 }
 
 test "a restart leaves a processor that the game may no longer use" {
@@ -145,17 +148,19 @@ test "a worker who can't be looked up isn't called gone" {
 
 // What can happen between two looks at a worker.
 type Event = nothing | warning | greeting | death | reaping | pid_reuse | bad_read
-type Fate = alive | zombie | reaped | replaced
 
-table fate_after(fate: Fate, event: Event) -> Fate {
+// What has really become of its process.
+type Truth = alive | zombie | reaped | replaced
+
+table truth_after(truth: Truth, event: Event) -> Truth {
   :alive  | :death     => :zombie
   _       | :reaping   => :reaped
   :reaped | :pid_reuse => :replaced
-  _       | _          => fate
+  _       | _          => truth
 }
 
-fn put_in_proc(pid: Int, fate: Fate) {
-  (state, start_time) = match fate {
+fn put_in_proc(pid: Int, truth: Truth) {
+  (state, start_time) = match truth {
     :alive => ("R", 99)
     :zombie => ("Z", 99)
     :reaped => return
@@ -171,12 +176,12 @@ const first_pid = 4_000_000
 
 // The family's output, if there's one of these events each minute.
 fn output_for(events: [Event], id: WorkerId, pid: Int) -> Script {
-  var script = Script {}, fate = Fate.alive
+  var script = Script {}, truth = Truth.alive
   if id > 0 { script.steps.push(:stdout("born {id} {pid}\n")) }
   for event in events {
-    fate = fate_after(fate, event)
+    truth = truth_after(truth, event)
     if event is :warning { script.steps.push(:stdout("a warning\n")) }
-    if event is :greeting and fate is :alive { script.steps.push(:stdout("hello {id} {pid}\n")) }
+    if event is :greeting and truth is :alive { script.steps.push(:stdout("hello {id} {pid}\n")) }
     script.steps.push(:sleep(1m))
   }
 
@@ -191,14 +196,14 @@ test "whatever happens to a worker's process, and whenever, the next look says w
   var workers = started_with(output_for(events, id, pid))
   expect workers.running is some(running) and Exec.pid(running.first.child) == first_pid
 
-  var fate = Fate.alive, has_greeted = false, was_seen_dead = false
+  var truth = Truth.alive, has_greeted = false, was_seen_dead = false
   for minute, event in events {
-    fate = fate_after(fate, event)
-    if event is :greeting and fate is :alive { has_greeted = true }
-    if fate is not :alive and event is not :bad_read { was_seen_dead = true }
+    truth = truth_after(truth, event)
+    if event is :greeting and truth is :alive { has_greeted = true }
+    if truth is not :alive and event is not :bad_read { was_seen_dead = true }
     Fs.files.clear()
     if id > 0 { put_in_proc(first_pid, :alive) }
-    put_in_proc(pid, fate)
+    put_in_proc(pid, truth)
     if event is :bad_read { Fs.files["/proc/{pid}/stat"] = [] }
 
     workers.listen_after(1s)

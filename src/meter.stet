@@ -9,19 +9,13 @@ const shortest_window = 500ms
 
 type Sample { time: Duration, stats: Map<WorkerId, Stat> }
 
-// `samples` goes back as far as the last change in the family. `start_times` tells a worker from a
-// later process that's given its pid.
-pub type Meter { samples: List<Sample> = [], start_times: Map<WorkerId, Int> = Map() }
+// `samples` goes back as far as the last change in the family.
+pub type Meter { samples: List<Sample> = [] }
 
 pub fn Meter.new() -> Meter { Meter {} }
 
-pub fn Meter.record(edit self, time: Duration, found: Map<WorkerId, Stat>) {
-  var stats = Map<WorkerId, Stat>()
-  for id, stat in found {
-    is_same_process = @start_times.get_or_insert(id, stat.start_time) == stat.start_time
-    if is_same_process and not stat.has_exited { stats[id] = stat }
-  }
-
+// `stats` has the workers who are running.
+pub fn Meter.record(edit self, time: Duration, take stats: Map<WorkerId, Stat>) {
   @samples.retain(
     earlier => time - earlier.time <= longest_window and is_comparable(earlier.stats, stats)
   )
@@ -36,9 +30,6 @@ fn is_comparable(earlier: Map<WorkerId, Stat>, later: Map<WorkerId, Stat>) -> Bo
         and then.ticks <= now.ticks
     )
 }
-
-// Returns none for a worker who wasn't running at the last look.
-pub fn Meter.latest(self, id: WorkerId) -> Stat? { (try @samples.last()).stats.get(id) }
 
 // `shares` divides up what the family got, so it can be compared with the prediction even under
 // outside load. `family_percent` is how much of the processor that was.

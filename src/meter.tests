@@ -36,15 +36,6 @@ test "workers who get no time have no shares" {
   expect meter.usage() is none
 }
 
-test "a zombie, or a stranger with a worker's pid, isn't measured" {
-  var meter = Meter.new(), found = stats([(0, 0), (0, 0), (0, 0)])
-  meter.record(0s, found)
-  found[1].has_exited = true
-  found[2].start_time = 2
-  meter.record(1s, found)
-  expect meter.latest(0) is not none and meter.latest(1) is none and meter.latest(2) is none
-}
-
 test "the window is from half a second to four seconds" {
   (time, is_measured) = each((499ms, false), (500ms, true), (4s, true), (4001ms, false))
   var meter = Meter.new()

@@ -1,7 +1,8 @@
 // A small puzzle and some live workers, for several modules' tests.
-import ./crew { Live }
 import ./family { Card, Family, WorkerId }
 import ./game { Birth, Move, Puzzle }
+import ./live { Live }
+import ./orders { Notice }
 import ./proc { Stat }
 
 // 0 has the child 1, who has the child 2 after the first move. The targets are the shares for the
@@ -27,24 +28,25 @@ pub fn solution() -> List<Move> { [Move { card: 1, worker: 1 }, Move { card: 0, 
 // How a worker spent a second.
 pub data Busy { ticks: Size, niceness: Int = 0 }
 
-// These workers have all said hello, with pids from 70 up, and have been measured for a second. One
-// that's none has gone.
-pub fn live_with(workers: [Busy?]) -> Live {
-  var live = Live { cpu: 3 }
-  for second in 0..=1 {
-    var found = Map<WorkerId, Stat>()
-    for id, worker in workers {
-      live.pids[id] = 70 + id
-      busy = worker else {
-        live.lost.add(id)
-        continue
-      }
+// The workers' pids go from 70 up.
+pub fn hello(id: WorkerId) -> Notice { Notice { news: :hello, worker: id, pid: 70 + id } }
 
-      ticks = second * busy.ticks
-      found[id] = Stat { niceness: busy.niceness, ticks, start_time: 1, has_exited: false }
+// These workers have all said hello, and have been measured for a second. One that's none has gone.
+pub fn live_with(workers: [Busy?]) -> Live {
+  var live = Live.new(3)
+  for id in 0..workers.size { live.hear(hello(id)) }
+  for second in 0..=1 {
+    var found = Map<WorkerId, Stat?>()
+    for id, worker in workers {
+      found[id] = worker.map(busy => Stat {
+        niceness: busy.niceness,
+        ticks: second * busy.ticks,
+        start_time: 1,
+        has_exited: false,
+      })
     }
 
-    live.meter.record(1s * second, found)
+    live.record(1s * second, found)
   }
 
   live

@@ -3,10 +3,10 @@ import extra/term_ui as ui
 import extra/tui { Run, Style }
 import ./app { App }
 import ./board
-import ./crew { Live }
 import ./family { Card }
 import ./level_list
 import ./levels { LevelNumber }
+import ./live { Live }
 import ./stars { Win }
 
 const columns_needed = 80

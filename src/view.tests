@@ -10,7 +10,7 @@ import ./samples { Busy, live_with }
 type Display {
   state: App,
   session: ui.Session = ui.Session.new((80, 24)),
-  live: Live = Live { cpu: 3 },
+  live: Live = Live.new(3),
   save_failure: Text? = none,
   scores_wins: Bool = true,
 }
@@ -29,12 +29,7 @@ fn Display.press(edit self, typed: Str) -> Text {
 }
 
 // Returns the text on the screen after these keys are typed.
-fn screen_after(
-  level_number: Int,
-  typed: Str,
-  live: Live = Live { cpu: 3 },
-  seed: u32 = 1,
-) -> Text {
+fn screen_after(level_number: Int, typed: Str, live: Live = Live.new(3), seed: u32 = 1) -> Text {
   var display = Display { state: App.new(seed, level_number), live }
   display.press(typed)
 }
@@ -194,16 +189,23 @@ test "live shares neither win a level nor spoil a win" {
 }
 
 test "a niceness that someone else raised shows on the live side only" {
-  var live = Live { cpu: 3, pids: Map.of_pairs([(1, 71)]) }, found = Map<WorkerId, Stat>()
+  var live = Live.new(3), found = Map<WorkerId, Stat?>()
+  live.hear(samples.hello(1))
   found[1] = Stat { niceness: 19, ticks: 0, start_time: 1, has_exited: false }
-  live.meter.record(0s, found)
+  live.record(0s, found)
   screen = screen_after(1, "{down}{right}\r", live)
   expect screen.contains("Solved!")
   expect rows_of("Bea", screen) == "Bea 4 29.2% measuring / 29.2% ✓ pid 71 nice 19"
 }
 
+fn in_trouble() -> Live {
+  var live = Live.new(3)
+  live.note_trouble("no luck")
+  live
+}
+
 test "trouble is shown" {
-  expect screen_after(1, "", Live { cpu: 3, trouble: "no luck" }).contains("workers: no luck")
+  expect screen_after(1, "", in_trouble()).contains("workers: no luck")
 }
 
 test "hints give the nicenesses to aim for, and then the moves" {
@@ -260,13 +262,14 @@ test "it says so if the terminal is too small" {
 
 test "a child who's born to a killed parent isn't said to be starting" {
   var live = live_with([Busy { ticks: 100 }, none])
-  live.pids[2] = 72
+  live.hear(samples.hello(2))
   expect rows_of("Dot", screen_after(4, "{down}\r", live)).contains("never started")
 }
 
 test "nor is anyone, if the first worker couldn't be started" {
-  screen = screen_after(1, "", Live { cpu: 3, lost: Set.of([0]), trouble: "a worker didn't start" })
-  expect screen.count("never started") == 2
+  var live = Live.new(3)
+  live.note_failed_launch("a worker didn't start")
+  expect screen_after(1, "", live).count("never started") == 2
 }
 
 test "the list has each level's best stars, and the seed's total" {
@@ -320,7 +323,7 @@ test "a long list scrolls, and keeps the selection and the total in view" {
 test "everything fits at once, with the longest numbers, every hint and both warnings" {
   var display = Display {
     state: App.new(u32.max_value(), 4294967295),
-    live: Live { cpu: 3, trouble: "no luck" },
+    live: in_trouble(),
     save_failure: "after-you/progress.json can't be understood",
   }
 
