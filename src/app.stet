@@ -1,5 +1,8 @@
-// A player's session: the level, the game so far, and the move that they're considering. This
-// module knows nothing about the screen or the processes.
+// A player's session: the level, the game so far, the move that they're considering, their progress
+// and the list of levels. It scores wins, and decides when an action does nothing. It knows nothing
+// about the screen, the processes or the disk.
+part undo_claims
+
 import ./family { Family, WorkerId }
 import ./game { Game, Move }
 import ./levels { Level, LevelId, LevelNumber }
@@ -80,11 +83,19 @@ pub fn App.restart(edit self) {
 }
 
 pub fn App.next_level(edit self) {
-  claim @level.seed == old @level.seed and @level.number == (old @level).next_number()
+  claim @level.seed == old @level.seed
   claim every id: LevelId { @progress.of(id) == (old @progress).of(id) }
-  claim @game.played.is_empty() and @attempt > old @attempt
 
-  @open(@level.next_number())
+  // Only a win leads on to the next level.
+  claim if (old @game).is_won() {
+    @level.number == (old @level).next_number()
+      and @game.played.is_empty()
+      and @attempt > old @attempt
+  } else {
+    identical(self, old self)
+  }
+
+  if @game.is_won() { @open(@level.next_number()) }
 }
 
 pub fn App.open(edit self, number: LevelNumber) {
@@ -106,26 +117,32 @@ pub fn App.open_list(edit self) {
 
 pub fn App.close_list(edit self) { @list_selection = none }
 
-// Moves the selection up or down the list, and around its ends.
+// Returns the choice that's `step` places on from the selected one, going around the ends.
+fn step_around<T: Equal + Copy>(choices: [T], selected: T, step: Int) -> T {
+  at = choices.find(selected) else panic("the selection is one of the choices")
+  choices[(at + step).floor_mod(choices.size)]
+}
+
+// Moves the selection up or down the list.
 pub fn App.choose_level(edit self, step: Int) {
   selected = @list_selection else return
-  numbers = @progress.listed(@level.seed)
-  at = numbers.find(selected) else panic("the selected level is listed")
-  @list_selection = numbers[(at + step).floor_mod(numbers.size)]
+  @list_selection = step_around(@progress.listed(@level.seed), selected, step)
 }
 
 pub fn App.ask_for_hint(edit self) {
+  // Once the game is over, it gives no hint, and so costs no star.
+  claim if (old @game).status() is not :playing { identical(self, old self) }
+
+  if @game.status() is not :playing { return }
   if @hints() <= @level.solution.size { @progress.raise(@level.id(), hints: @hints() + 1) }
   @needs_sync = true
 }
 
 pub fn App.hinted_moves(self) -> [Move] { @level.solution.first_items(max(@hints() - 1, 0)) }
 
-// Moves the selection up or down the family tree, and around its ends.
+// Moves the selection up or down the family tree.
 pub fn App.choose_worker(edit self, step: Int) {
-  order = @game.family.in_tree_order()
-  at = order.find(@worker) else panic("the selected worker is in the family")
-  @worker = order[(at + step).floor_mod(order.size)]
+  @worker = step_around(@game.family.in_tree_order(), @worker, step)
 }
 
 // Moves the selection to the next card in that direction that's still in the hand, if there is one.
@@ -183,33 +200,6 @@ pub fn App.undo(edit self) {
   (@card, @worker) = (move.card, move.worker)
   @win = none
   @attempt += 1
-}
-
-// A move that's taken back leaves no trace but new workers, and perhaps a sync that's still due.
-// Nothing calls this function or the next, which are here for their claims.
-pub fn undo_reverses_play(before: App) -> ProofOnly<Bool> {
-  require before.game.status() is :playing
-  claim result
-
-  var after = copy before
-  after.play()
-  after.undo()
-  proof game.moves_decide_the_game(after.game, before.game)
-  proof_only(
-    identical(after, App { ..before, attempt: after.attempt, needs_sync: after.needs_sync })
-  )
-}
-
-// Playing straight after an undo gives the very game that was there before it.
-pub fn play_reverses_undo(before: App) -> ProofOnly<Bool> {
-  require not before.game.played.is_empty()
-  claim result
-
-  var after = copy before
-  after.undo()
-  after.play()
-  proof game.moves_decide_the_game(after.game, before.game)
-  proof_only(identical(after.game, before.game))
 }
 
 // Takes in the other games' progress, and only then scores a win, since their hints count too.

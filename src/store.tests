@@ -23,7 +23,10 @@ fn Player.start(number: SmallLevel, seed: u32 = 1) -> Player {
 
 fn Player.act(edit self, action: Action) {
   match action {
-    :hint => @state.ask_for_hint()
+    :hint => {
+      if @state.game.is_won() { @state.restart() }
+      @state.ask_for_hint()
+    }
     :open(number) => @state.open(number)
     :list => @state.open_list()
     :win => {

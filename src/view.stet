@@ -90,9 +90,9 @@ fn handle_keys(edit state: App) {
   if ui.is_pressed(:right) { state.choose_card(1) }
   if ui.is_pressed(:enter) { state.play() }
   if ui.is_pressed(:char('u')) { state.undo() }
-  if state.game.status() is :playing and ui.is_pressed(:char('h')) { state.ask_for_hint() }
+  if ui.is_pressed(:char('h')) { state.ask_for_hint() }
   if ui.is_pressed(:char('r')) { state.restart() }
-  if state.game.is_won() and ui.is_pressed(:char('n')) { state.next_level() }
+  if ui.is_pressed(:char('n')) { state.next_level() }
   if ui.is_pressed(:char('l')) { state.open_list() }
 }
 
