@@ -201,6 +201,22 @@ pub fn Game.play(edit self, move: Move) uses nothing {
   if @puzzle.parent_after(@played.size) is some(parent) { @family.add_child(parent) }
 }
 
+// The game in which these moves have been made.
+pub fn Game.replay(puzzle: Puzzle, moves: [Move]) -> Game {
+  proved require rulebook.are_allowed(puzzle, moves)
+  claim never panics
+  claim identical(result.puzzle, puzzle) and result.played == moves
+
+  var game = Game.new(copy puzzle)
+  for turn, move in moves {
+    invariant identical(game.puzzle, puzzle) and game.played == moves[..turn]
+
+    game.play(move) catch refusal { panic("{refusal.message}") }
+  }
+
+  game
+}
+
 // Takes back the last move, if there is one, and returns it. A family can't become less polite or
 // lose a child, so the earlier moves are played again from the start.
 pub fn Game.undo(edit self) -> Move? uses nothing {
@@ -213,14 +229,7 @@ pub fn Game.undo(edit self) -> Move? uses nothing {
   claim if result is some(move) { @refusal(move) is none }
 
   last = try @played.last()
-  var earlier = Game.new(@puzzle)
-  for turn, move in @played[..@played.size - 1] {
-    invariant identical(earlier.puzzle, @puzzle) and earlier.played == @played[..turn]
-
-    earlier.play(move) catch refusal { panic("{refusal.message}") }
-  }
-
-  self = earlier
+  self = Game.replay(@puzzle, @played[..@played.size - 1])
   last
 }
 

@@ -147,14 +147,7 @@ fn family_after(puzzle: Puzzle, solution: [Move]) -> Family {
     worker.niceness == rulebook.niceness(puzzle, solution, id)
   }
 
-  var game = Game.new(puzzle)
-  for turn, move in solution {
-    invariant identical(game.puzzle, puzzle) and game.played == solution[..turn]
-
-    game.play(move) catch refusal { panic("{refusal.message}") }
-  }
-
-  game.family
+  Game.replay(puzzle, solution).family
 }
 
 // The whole family, as the known solution leaves it.
