@@ -25,9 +25,8 @@ claim every niceness in 0..max_niceness { weight(niceness + 1) < weight(niceness
 // Returns `part` out of `total`, to the nearest tenth of a percent.
 pub fn share(part: Size, total: Size) -> Share {
   require part <= total and 0 < total < 1 << 50
-  claim 2 * (result * total - whole * part).abs() <= total
 
-  // A tie is rounded up.
+  // It's out by half a tenth at most, and a tie is rounded up.
   claim (2 * result - 1) * total <= 2000 * part < (2 * result + 1) * total
 
   (part * whole + total / 2) / total
