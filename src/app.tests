@@ -1,14 +1,11 @@
-fn App.make(edit self, move: Move) {
-  while @worker != move.worker { @choose_worker(1) }
-  while @card != move.card { @choose_card(-1) }
-  @play()
-}
+import /test/keys { Way, make_move }
 
 test "every level can be won by selecting its solution's moves" {
   var app = App.new(5, 1)
+  way = each(Way.all)
   for number in 1..=10 {
     expect app.level.number == number and app.game.status() == :playing
-    for move in copy app.level.solution { app.make(move) }
+    _ = keys.solve(edit app, way)
     expect app.game.status() == :won
     app.next_level()
   }
@@ -26,7 +23,7 @@ test "each undo goes back a move and selects it, as a new attempt, until there's
   moves = copy app.level.solution
   for move in moves {
     games.push(app.game)
-    app.make(move)
+    _ = make_move(edit app, move, :leftward)
   }
 
   for turn, move in reverse moves {
@@ -42,7 +39,7 @@ test "each undo goes back a move and selects it, as a new attempt, until there's
 
 test "a win that's taken back keeps its stars, and the next is scored afresh" {
   var app = App.new(1, 1)
-  app.make(app.level.solution[0])
+  _ = keys.solve(edit app)
   app.catch_up(Progress.new())
   app.undo()
   expect app.win is none and app.best() == 3

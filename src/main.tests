@@ -6,7 +6,7 @@ import system { FakeDisk, FakeEnv, FakeLog, FakeStdin, FakeStdout }
 import tasks
 import unix { FakeProcess, FakeTerminal }
 import extra/tui
-import ./keys { down, level_1, level_2, up }
+import /test/keys { ctrl_c, ctrl_z, down, level_1, level_2, up }
 
 fn fake_workers() -> FakeExec {
   var programs = FakeExec.new()
@@ -35,7 +35,7 @@ test "q quits, and the terminal is put back" {
 
 test "Ctrl-C isn't a success" {
   run_as_written()
-  Stdin.after(1s, "\x03")
+  Stdin.after(1s, ctrl_c)
   expect main() == 130
 }
 
@@ -54,7 +54,7 @@ test "it says so if there's no terminal" {
 test "a move reaches the workers, and a restart or a new level replaces them" {
   run_as_written()
   Stdin.after(1s, "\r")
-  Stdin.after(2s, "r\x1b[B\x1b[C\r")
+  Stdin.after(2s, "r{level_1}")
   Stdin.after(3s, "n")
   Stdin.after(4s, "q")
   expect main() == 0 and Exec.calls.size == 3
@@ -169,42 +169,27 @@ test "if it's started below 0, its workers still start at 0" {
 
 test "the workers rest while the game is suspended" {
   run_as_written()
-  Stdin.after(1s, "\x1a")
+  Stdin.after(1s, ctrl_z)
   Stdin.after(2s, "q")
   expect main() == 0 and Exec.signals.starts_with([:stop, :cont])
 }
 
 test "quitting says how to carry on" {
   run_as_written()
-  (keys, number) = each(("q", 1), ("\x1b[B\x1b[C\rq", 2))
-  Stdin.after(1s, keys)
+  (typed, number) = each(("q", 1), ("{level_1}q", 2))
+  Stdin.after(1s, typed)
   expect main() == 0 and Stdout.out.ends_with("To carry on, pass --seed 1 --level {number}\n")
 }
 
-fn winning_keys(take state: App) -> Text {
-  var keys = ""
-  for move in copy state.level.solution {
-    while state.worker != move.worker {
-      state.choose_worker(1)
-      keys.add("\x1b[B")
-    }
-
-    while state.card != move.card {
-      state.choose_card(1)
-      keys.add("\x1b[C")
-    }
-
-    state.play()
-    keys.add("\r")
-  }
-
-  keys
+fn keys_to_win_the_highest_level() -> Text {
+  var state = App.new(1, 4294967295)
+  keys.solve(edit state)
 }
 
 test "the options to carry on with are accepted, even after the highest level" {
   run_as_written()
   Env.arguments = ["--seed=1", "--level=4294967295"]
-  Stdin.after(1s, "{winning_keys(App.new(1, 4294967295))}q")
+  Stdin.after(1s, "{keys_to_win_the_highest_level()}q")
   expect main() == 0
 
   printed = Stdout.out.utf8_lossy()
@@ -252,7 +237,7 @@ test "a win is saved even if u comes hard on its heels" {
 test "carrying on goes round from the highest level" {
   run_as_written()
   _ = ends_at("--seed 1", level_1)
-  expect ends_at("--level 4294967295", winning_keys(App.new(1, 4294967295))) == (1, 1)
+  expect ends_at("--level 4294967295", keys_to_win_the_highest_level()) == (1, 1)
   expect ends_at("") == (1, 2)
 }
 
@@ -279,8 +264,8 @@ test "a run that doesn't reach play writes nothing" {
 
 test "q, Ctrl-C and Ctrl-Z work in the list" {
   run_as_written()
-  (key, code) = each(("q", 0), ("\x03", 130))
-  Stdin.after(1s, "l\x1a")
+  (key, code) = each(("q", 0), (ctrl_c, 130))
+  Stdin.after(1s, "l{ctrl_z}")
   Stdin.after(2s, key)
   expect main() == code and Exec.signals.starts_with([:stop, :cont]) and Exec.calls.size == 1
 }
@@ -295,7 +280,7 @@ fn modes_turned_on(output: Str) -> List<Text> {
 
 test "it never turns on the terminal's mouse reports" {
   run_as_written()
-  for second, key in ["l", "l", "\x1a", level_1, "q"] { Stdin.after(1s * (second + 1), key) }
+  for second, key in ["l", "l", ctrl_z, level_1, "q"] { Stdin.after(1s * (second + 1), key) }
   expect main() == 0
 
   modes = modes_turned_on(Stdout.out.utf8_lossy())
@@ -330,7 +315,7 @@ fn Stop.schedule(self, time: Duration) {
   }
 }
 
-const usual_stops: List<Stop> = [:key("q"), :key("\x03"), :signal(:term), :signal(:hup)]
+const usual_stops: List<Stop> = [:key("q"), :key(ctrl_c), :signal(:term), :signal(:hup)]
 
 // By `man 7 signal`, each of these ends a program that doesn't catch it.
 const rare_signals: List<unix.SignalKind> = [
@@ -489,7 +474,7 @@ const not_understood =
 test "quitting says so if the file was empty all along, or was emptied after the win" {
   run_as_written()
   if each(true, false) { Fs.files[saved_file] = [] }
-  (key, code) = each(("q", 0), ("\x03", 130))
+  (key, code) = each(("q", 0), (ctrl_c, 130))
   expect play_and_stop(level_1, :key(key), _ => { Fs.files[saved_file] = [] }) == code
   expect Stdout.out.ends_with("To carry on, pass --seed 1 --level 2\n")
   expect Log.lines == [not_understood] and Fs.files[saved_file].is_empty()
@@ -574,7 +559,7 @@ test "the hints win the highest level, and n then opens level 1" {
   _ = run_with("--seed 1 --level 4294967295", () => {
     moves = "+2 one on Eli, then +4 branch on Bea, then +3 branch on Bea, then +1 branch on Bea, then +3 one on Cy."
     expect press("hhhhhh").words().list().join(" ").contains("From the start: {moves}")
-    expect press(winning_keys(App.new(1, 4294967295))).contains("You earned 1 star")
+    expect press(keys_to_win_the_highest_level()).contains("You earned 1 star")
     expect press("n").contains("Level 1  seed 1 ")
 
     list = press("l").words().list().join(" ")

@@ -2,6 +2,7 @@ import sim
 import system { FakeDisk, FakeEnv, FakeLog }
 import tasks
 import ./levels { LevelId }
+import /test/keys
 
 with Env = FakeEnv { vars: Map.of_pairs([("HOME", "/home/me"), ("XDG_STATE_HOME", "/state")]) },
   Fs, Disk, FileInfo, FileControl = FakeDisk.new(),
@@ -31,11 +32,7 @@ fn Player.act(edit self, action: Action) {
     :list => @state.open_list()
     :win => {
       @state.restart()
-      for move in copy @state.level.solution {
-        while @state.worker != move.worker { @state.choose_worker(1) }
-        while @state.card != move.card { @state.choose_card(1) }
-        @state.play()
-      }
+      _ = keys.solve(edit @state)
     }
   }
 

@@ -1,10 +1,10 @@
 // A Session runs the view with no terminal.
 import ./family { WorkerId }
-import ./keys { down, long_way, right, short_way, up }
 import ./levels { LevelId }
 import ./proc { Stat }
 import ./progress { Progress }
 import ./samples { Busy, live_with }
+import /test/keys { down, level_1, level_4_first_move, long_way, right, short_way, up }
 
 // The view and all that it's given. `scores_wins` stands in for the store, which would score them.
 type Display {
@@ -55,9 +55,9 @@ test "the title has the par, beside the moves that are left" {
 }
 
 test "the right move wins, and opens the next level" {
-  screen = screen_after(1, "{down}{right}\r")
+  screen = screen_after(1, level_1)
   expect screen.contains("Solved!") and rows_of("Bea", screen) == "Bea 4 29.2% starting / 29.2% ✓"
-  expect screen_after(1, "{down}{right}\rn").contains("Level 2")
+  expect screen_after(1, "{level_1}n").contains("Level 2")
 }
 
 test "a level can't be skipped" { expect screen_after(1, "n") == screen_after(1, "") }
@@ -89,7 +89,7 @@ test "a child whose birth is taken back is still to be born, and inherits afresh
 }
 
 test "Enter plays a move again, and each further u goes back one more, as far as the start" {
-  lost = "{down}{right}\r{down}{down}\r"
+  lost = "{level_4_first_move}{down}{down}\r"
   screen = screen_after(4, "{lost}u")
   expect screen.contains("1 move left")
   expect rows_of("Ada", screen).starts_with("Ada 0 35.4%")
@@ -126,14 +126,14 @@ test "u takes back a win, but not its stars" {
 }
 
 test "u does nothing at the start, in the list, after a restart or on a new level" {
-  played = "{down}{right}\r"
+  played = level_4_first_move
   (number, typed) = each(
     (4, ""),
     (4, down),
     (4, "{played}l"),
     (4, "{played}r"),
     (4, "{played}l\r"),
-    (1, "{played}n"),
+    (1, "{level_1}n"),
   )
   screen = screen_after(number, typed)
   expect screen_after(number, "{typed}u") == screen and not screen.contains("u undo")
@@ -184,7 +184,7 @@ test "live shares stand beside the predicted ones" {
 test "live shares neither win a level nor spoil a win" {
   on_target = live_with([Busy { ticks: 71 }, Busy { ticks: 29 }])
   expect not screen_after(1, "", on_target).contains("Solved!")
-  screen = screen_after(1, "{down}{right}\r", live_with([Busy { ticks: 100 }, none]))
+  screen = screen_after(1, level_1, live_with([Busy { ticks: 100 }, none]))
   expect screen.contains("Solved!") and screen.contains("pid 71 is gone")
 }
 
@@ -193,7 +193,7 @@ test "a niceness that someone else raised shows on the live side only" {
   live.hear(samples.hello(1))
   found[1] = Stat { niceness: 19, ticks: 0, start_time: 1, has_exited: false }
   live.record(0s, found)
-  screen = screen_after(1, "{down}{right}\r", live)
+  screen = screen_after(1, level_1, live)
   expect screen.contains("Solved!")
   expect rows_of("Bea", screen) == "Bea 4 29.2% measuring / 29.2% ✓ pid 71 nice 19"
 }
@@ -216,7 +216,7 @@ test "hints give the nicenesses to aim for, and then the moves" {
 
 test "hints outlast a restart, but not the level" {
   expect screen_after(1, "h\rr").contains("aim 4")
-  expect not screen_after(1, "h{down}{right}\rn").contains("aim")
+  expect not screen_after(1, "h{level_1}n").contains("aim")
 }
 
 test "the longest hint fits" {
@@ -273,7 +273,7 @@ test "nor is anyone, if the first worker couldn't be started" {
 }
 
 test "the list has each level's best stars, and the seed's total" {
-  lines = screen_after(1, "{keys.level_1}n{keys.level_2}l").lines().map(line => copy line)
+  lines = screen_after(1, "{level_1}n{keys.level_2}l").lines().map(line => copy line)
   expect lines[0].ends_with("Total: 6 stars")
   expect lines[2..12].join("\n") == """
        Level 1  3 stars
@@ -300,7 +300,7 @@ test "hints show again on coming back to their level" {
 }
 
 test "other keys do nothing in the list, and l returns to the attempt as it was" {
-  played = each("{down}{right}\r", keys.level_4)
+  played = each(level_4_first_move, keys.level_4)
   others = "hrnu {right}\t\x1b[H\x1b[F\x1b[5~\x1b[6~"
   expect screen_after(4, "{played}l{others}") == screen_after(4, "{played}l")
   expect screen_after(4, "{played}l{down}{others}l") == screen_after(4, played)

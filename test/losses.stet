@@ -7,10 +7,9 @@ import tasks
 import unix { SignalKind }
 import /src/app { App }
 import /src/levels { LevelNumber }
+import ./keys { ctrl_c, ctrl_l, ctrl_s, down }
 import ./machine { program }
-import ./playing { Player, forget_progress, saved_file }
-
-const bea = 1
+import ./playing { Player, bea, forget_progress, saved_file }
 
 // Starts afresh, and wins seed 1's first level. Returns what was saved before the win too.
 fn win_the_first_level() -> (Player, List<u8>) {
@@ -54,7 +53,7 @@ fn stop(edit player: Player, how: Stop, last_words: [Str]) {
   if not is_right { panic("it didn't end as it should after {how}") }
 }
 
-const stops: List<Stop> = [:key("q"), :key("\x03"), :signal(:term), :signal(:hup), :closed_terminal]
+const stops: List<Stop> = [:key("q"), :key(ctrl_c), :signal(:term), :signal(:hup), :closed_terminal]
 
 fn a_win_outlasts_an_older_copy(how: Stop) {
   var (player, older) = win_the_first_level()
@@ -72,12 +71,12 @@ fn a_win_outlasts_a_stalled_terminal(is_stopped: Bool, signal: SignalKind) {
     var modes = copy found
     modes.set([:ixon], true)
     _ = Exec.set_modes(player.terminal, modes)
-    player.terminal.add("\x13")
+    player.terminal.add(ctrl_s)
   }
 
   // Ctrl-L draws the whole screen again.
   for _ in 0..if is_stopped { 0 } else { 100 } {
-    player.terminal.add("\x0c")
+    player.terminal.add(ctrl_l)
     _ = tasks.sleep(10ms)
   }
 
@@ -153,7 +152,7 @@ fn a_level_thats_saved_late_counts_as_opened_then() {
   var second = Player.opening("{program()} --seed 2 --level 3", 2, 3)
   both_opened = io.read(saved_file)
   io.save(saved_file, "")
-  first.press("l{"\x1b[B".repeat(4)}\r", "Level 5  seed 1 ")
+  first.press("l{down.repeat(4)}\r", "Level 5  seed 1 ")
   first.sees("Progress isn't being saved")
   io.save(saved_file, both_opened)
   first.wait_for("no warning", screen => not screen.contains("isn't being saved"))

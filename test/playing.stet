@@ -8,8 +8,17 @@ import extra/tui
 import /src/app { App }
 import /src/board
 import /src/family { Card, Family, Steps, WorkerId }
+import /src/game { Move }
 import /src/levels { LevelNumber }
+import ./keys
 import ./machine { eventually, is_running, patience, proc_file, program, stat_field, workers_below }
+
+// The workers, by the names that the board gives them.
+pub const ada = 0
+pub const bea = 1
+pub const cy = 2
+pub const dot = 3
+pub const flo = 5
 
 // `child` is the game, or the shell that runs it. `state` follows the keys that are typed, and so
 // says what the real processes should be.
@@ -89,8 +98,8 @@ pub fn Player.wait_for(edit self, what: Str, is_shown: fn(Str) -> Bool) {
 
 pub fn Player.sees(edit self, text: Str) { @wait_for(text, screen => screen.contains(text)) }
 
-pub fn Player.press(edit self, keys: Str, expected: Str) {
-  @terminal.add(keys)
+pub fn Player.press(edit self, typed: Str, expected: Str) {
+  @terminal.add(typed)
   @sees(expected)
 }
 
@@ -106,18 +115,8 @@ pub fn Player.check_family(edit self) {
 }
 
 pub fn Player.play(edit self, card: Card, worker: WorkerId) {
-  while @state.worker != worker {
-    @state.choose_worker(1)
-    @terminal.add("\x1b[B")
-  }
-
-  while @state.game.puzzle.hand[@state.card] != card {
-    @state.choose_card(1)
-    @terminal.add("\x1b[C")
-  }
-
-  @state.play()
-  @terminal.add("\r")
+  position = @state.game.puzzle.hand.find(card) else panic("the level has no such card")
+  @terminal.add(keys.make_move(edit @state, Move { card: position, worker }))
 }
 
 pub fn Player.play_one(edit self, steps: Steps, worker: WorkerId) {
@@ -147,9 +146,9 @@ pub fn Player.wait_for_live_shares(edit self) {
 }
 
 // Types keys that should replace every worker, with the family that `state` now has.
-pub fn Player.replace_family(edit self, keys: Str) {
+pub fn Player.replace_family(edit self, typed: Str) {
   old_pids = @pids()
-  @terminal.add(keys)
+  @terminal.add(typed)
   @wait_for("new workers", screen => {
     not pids_on(screen).is_empty() and not pids_on(screen).any(pid => old_pids.has(pid))
   })
@@ -165,7 +164,7 @@ pub fn Player.undo(edit self) {
 
 // Returns once the shell has the terminal back.
 pub fn Player.suspend(edit self) {
-  @terminal.add("\x1a")
+  @terminal.add(keys.ctrl_z)
   @wait_for("the shell", screen => not screen.contains("After You, Please"))
   @terminal.add("echo answer $((6 * 7))\r")
   @wait_for("the shell's answer", screen => screen.contains("answer 42"))

@@ -5,13 +5,12 @@ import unix { Process }
 import /src/app { App }
 import /src/family { Card, Steps, WorkerId }
 import /src/levels { LevelNumber }
+import ./keys { down, up }
 import ./machine { program }
-import ./playing { Player, check_refused, forget_progress, saved_file, state_home, works_here }
-
-const bea = 1
-const cy = 2
-const dot = 3
-const flo = 5
+import ./playing {
+  Player, ada, bea, check_refused, cy, dot, flo, forget_progress, saved_file, state_home,
+  works_here,
+}
 
 // This and the long way are for seed 3's level 9.
 fn play_the_short_way(edit player: Player) {
@@ -35,9 +34,9 @@ fn stars_follow_par_and_hints() {
   player.sees("par 4  5 moves left")
   play_the_long_way(edit player)
   player.sees("You earned 2 stars")
-  for (keys, earned) in [("r", "3 stars"), ("rhh", "1 star")] {
+  for (typed, earned) in [("r", "3 stars"), ("rhh", "1 star")] {
     player.state.restart()
-    player.replace_family(keys)
+    player.replace_family(typed)
     play_the_short_way(edit player)
     player.sees("You earned {earned}")
     player.sees("Best: 3 stars")
@@ -68,7 +67,7 @@ fn it_carries_on_where_it_left_off() {
   player.play_one(4, bea)
   player.state.next_level()
   player.replace_family("n")
-  player.play_one(1, 0)
+  player.play_one(1, ada)
   player.play_one(4, cy)
   player.terminal.add("l")
   for text in ["Level 1  3 stars", "▸ Level 2  3 stars", "Level 9  not won", "Total: 6 "] {
@@ -77,7 +76,7 @@ fn it_carries_on_where_it_left_off() {
 
   player.press("l", "Solved!")
   player.state.open(1)
-  player.replace_family("l\x1b[A\r")
+  player.replace_family("l{up}\r")
   player.quit()
   player = Player.opening("{program()}", 1, 3)
   player.quit()
@@ -131,7 +130,7 @@ fn the_list_leaves_the_attempt_alone() {
   player.play_one(4, bea)
   player.check_family()
   pids = player.pids()
-  player.press("l\x1b[Bhr", "▸ Level 5")
+  player.press("l{down}hr", "▸ Level 5")
   player.press("l", "1 move left")
   screen = player.screen()
   if player.pids() != pids or screen.contains("aim") or not screen.contains("▸ ├ Bea") {
@@ -151,7 +150,7 @@ fn two_games_keep_the_best_stars() {
   play_the_long_way(edit second)
   second.sees("You earned 2 stars")
   second.state.open(1)
-  second.replace_family("l\x1b[B\r")
+  second.replace_family("l{down}\r")
   second.play_one(4, bea)
   second.quit()
   first.quit()
@@ -206,10 +205,10 @@ fn the_list_has_every_level_that_was_opened() {
   player.press("l", "▸ Level 4294967295 ")
   for number in 1..=40 {
     player.sees("Total: 0 ")
-    player.press("\x1b[B", "▸ Level {number} ")
+    player.press(down, "▸ Level {number} ")
   }
 
-  player.press("\x1b[B", "▸ Level 4294967295 ")
+  player.press(down, "▸ Level 4294967295 ")
 }
 
 fn main() {

@@ -6,8 +6,11 @@ import unix { Process, ProcessControl, SignalKind }
 import /src/app { App }
 import /src/board
 import /src/family { Card, WorkerId }
+import ./keys
 import ./machine { eventually, is_running, proc_file, program, stat_field, ticks }
-import ./playing { Player, check_refused, last_cpu, live_percent, row_of, works_here }
+import ./playing {
+  Player, ada, bea, check_refused, cy, dot, last_cpu, live_percent, row_of, works_here,
+}
 
 // Which of these it says of a newborn depends on whether the kill came before the greeting.
 fn is_shown_dead(screen: Str, id: WorkerId) -> Bool {
@@ -96,10 +99,6 @@ fn a_killed_branch_has_no_more_children() {
   player.wait_for("two who never started", screen => screen.count("never started") == 2)
 }
 
-const bea = 1
-const cy = 2
-const dot = 3
-
 // Plays the first move of seed 1's level 4, and returns Dot's pid as soon as she has one.
 fn catch_dot(edit player: Player) -> Int {
   parent = player.pids()[1]
@@ -112,7 +111,7 @@ fn a_child_is_killed_at_birth() {
   var player = Player.launch("{program()} --seed 1 --level 4", App.new(1, 4))
   _ = ProcessControl.signal(catch_dot(edit player), :kill)
   player.wait_for("that only Dot is dead", screen => {
-    is_shown_dead(screen, dot) and [0, bea, cy].all(id => live_percent(screen, id) is not none)
+    is_shown_dead(screen, dot) and [ada, bea, cy].all(id => live_percent(screen, id) is not none)
   })
 
   player.play(Card { reach: :one, steps: 2 }, dot)
@@ -306,7 +305,7 @@ fn nobody_outlives(ending: Ending) {
   pids = player.pids()
   match ending {
     :quit => player.terminal.add("q")
-    :ctrl_c => player.terminal.add("\x03")
+    :ctrl_c => player.terminal.add(keys.ctrl_c)
     :terminated => _ = Exec.signal(player.child, :term, false)
     :killed => _ = Exec.signal(player.child, :kill, false)
     :hung_up => Net.close(player.terminal)
