@@ -5,7 +5,6 @@ import io
 import net { Net }
 import tasks
 import unix { SignalKind }
-import /src/app { App }
 import /src/levels { LevelNumber }
 import ./keys { ctrl_c, ctrl_l, ctrl_s, down }
 import ./machine { program }
@@ -14,7 +13,7 @@ import ./playing { Player, bea, forget_progress, saved_file }
 // Starts afresh, and wins seed 1's first level. Returns what was saved before the win too.
 fn win_the_first_level() -> (Player, List<u8>) {
   forget_progress()
-  var player = Player.opening("{program()} --seed 1 --level 1", 1, 1)
+  var player = Player.start(1, 1)
   older = io.read(saved_file)
   player.play_one(4, bea)
   player.sees("You earned 3 stars")
@@ -23,7 +22,7 @@ fn win_the_first_level() -> (Player, List<u8>) {
 
 fn check_the_win_was_kept() {
   if not io.read_text(saved_file).contains(`"stars":3`) { panic("the win was lost") }
-  var next = Player.opening("{program()}", 1, 2)
+  var next = Player.start(1, 2, "{program()}")
   next.press("l", "Level 1  3 stars")
 }
 
@@ -90,7 +89,7 @@ fn a_win_outlasts_a_stalled_terminal(is_stopped: Bool, signal: SignalKind) {
 fn only_a_rare_signal_ends_a_game_that_ignores_it() {
   forget_progress()
   script = `trap "" TERM HUP USR1; exec "$PROGRAM" --seed 1 --level 1`
-  var player = Player.opening("sh -c {exec.any_argument(script)}", 1, 1)
+  var player = Player.start(1, 1, "sh -c {exec.any_argument(script)}")
   older = io.read(saved_file)
   for signal in [SignalKind.term, :hup] { _ = Exec.signal(player.child, signal, false) }
   player.play_one(4, bea)
@@ -116,40 +115,40 @@ fn moving_a_damaged_file_away_keeps_my_place() {
   player.wait_for("no warning", screen => not screen.contains("isn't being saved"))
   player.kill()
 
-  player = Player.opening("{program()}", 1, 2)
+  player = Player.start(1, 2, "{program()}")
   player.sees("niceness to aim for")
   player.press("l", "Level 1  3 stars")
 }
 
 fn quitting_opens_nothing(seed: u32, number: LevelNumber) {
   forget_progress()
-  var first = Player.opening("{program()} --seed 1 --level 1", 1, 1)
-  var second = Player.opening("{program()} --seed {seed} --level {number}", seed, number)
+  var first = Player.start(1, 1)
+  var second = Player.start(seed, number)
   first.play_one(4, bea)
   first.sees("You earned 3 stars")
   second.quit()
   first.quit()
 
-  var next = Player.opening("{program()}", seed, number)
+  var next = Player.start(seed, number, "{program()}")
   next.quit()
 }
 
 fn a_forgotten_seed_is_opened_by_its_next_save() {
   var (first, _) = win_the_first_level()
   io.remove(saved_file)
-  var second = Player.opening("{program()} --seed 2 --level 3", 2, 3)
+  var second = Player.start(2, 3)
   second.press("h", "niceness to aim for")
   second.quit()
   first.quit()
   check_the_win_was_kept()
-  second = Player.opening("{program()} --seed 2", 2, 3)
+  second = Player.start(2, 3, "{program()} --seed 2")
   second.sees("niceness to aim for")
 }
 
 fn a_level_thats_saved_late_counts_as_opened_then() {
   forget_progress()
-  var first = Player.opening("{program()} --seed 1 --level 1", 1, 1)
-  var second = Player.opening("{program()} --seed 2 --level 3", 2, 3)
+  var first = Player.start(1, 1)
+  var second = Player.start(2, 3)
   both_opened = io.read(saved_file)
   io.save(saved_file, "")
   first.press("l{down.repeat(4)}\r", "Level 5  seed 1 ")
@@ -159,9 +158,9 @@ fn a_level_thats_saved_late_counts_as_opened_then() {
   first.quit()
   second.quit()
 
-  var next = Player.opening("{program()}", 1, 5)
+  var next = Player.start(1, 5, "{program()}")
   next.quit()
-  next = Player.opening("{program()} --seed 2", 2, 3)
+  next = Player.start(2, 3, "{program()} --seed 2")
   next.quit()
 }
 
@@ -169,7 +168,7 @@ fn the_folder_can_be_a_link() {
   forget_progress()
   for folder in ["state", "elsewhere"] { io.make_folders("./{folder}") }
   file_details.make_symlink("../elsewhere", "state/after-you")
-  var player = Player.opening("{program()} --seed 1 --level 1", 1, 1)
+  var player = Player.start(1, 1)
   player.play_one(4, bea)
   player.sees("You earned 3 stars")
   if player.screen().contains("isn't being saved") { panic("it warned: {player.screen()}") }
@@ -187,19 +186,18 @@ fn the_shell_is_told_of_a_failed_save(how: Stop) {
   if not io.read(saved_file).is_empty() { panic("the empty file was changed") }
 }
 
-// Starts a game in this folder, with a relative XDG_STATE_HOME.
-fn start_in(folder: Path, home: Setting, command: exec.Command) -> Player {
+// The options to start a game in this folder, with a relative XDG_STATE_HOME.
+fn in_folder(folder: Path, home: Setting) -> exec.Start {
   io.make_folders(folder)
   settings = [
     exec.EnvVar { name: "XDG_STATE_HOME", value: "state" },
     exec.EnvVar { name: "HOME", value: home },
   ]
-  Player.spawn_in(folder, settings, command, App.new(1, 1))
+  exec.Start { ..playing.on_a_terminal(), folder, settings }
 }
 
 fn win_in(folder: Path, home: Setting) -> Player {
-  var player = start_in(folder, home, "{program()} --seed 1 --level 1")
-  player.check_family()
+  var player = Player.start(1, 1, options: in_folder(folder, home))
   player.play_one(4, bea)
   player.sees("You earned 3 stars")
   player
@@ -214,8 +212,7 @@ fn the_working_folder_makes_no_difference() {
   var player = win_in("first", home)
   check_empty("first")
   stop(edit player, :key("q"), [carry_on])
-  player = start_in("second", home, "{program()}")
-  player.sees("Level 2  seed 1 ")
+  player = Player.start(1, 2, "{program()}", in_folder("second", home))
   player.quit()
   check_empty("second")
   if not io.exists("home/.local/state/after-you/progress.json") { panic("it isn't under HOME") }

@@ -33,51 +33,41 @@ pub const saved_file: Path = "state/after-you/progress.json"
 
 pub fn forget_progress() { io.remove_tree("state") }
 
-// Starts the largest kind of level.
-pub fn Player.start() -> Player {
-  Player.launch("{program()} --seed 1 --level 9", App.new(1, 9))
-}
-
-// Linux only lets Ctrl-Z stop a program if there's a shell that could resume it.
-pub fn Player.start_in_shell(shell: exec.Command) -> Player {
-  Player.launch(shell, App.new(1, 9), "unset HISTFILE; \"$PROGRAM\" --seed 1 --level 9\r")
-}
-
-// Starts a game, which has to open this seed and level.
-pub fn Player.opening(command: exec.Command, seed: u32, number: LevelNumber) -> Player {
-  var player = Player.launch(command, App.new(seed, number))
-  player.sees("Level {number}  seed {seed} ")
-  player
-}
-
-pub fn Player.launch(command: exec.Command, take state: App, typed: Str = "") -> Player {
-  var player = Player.spawn(command, state)
-  player.terminal.add(typed)
-  player.check_family()
-  player
-}
-
-pub fn Player.spawn(command: exec.Command, take state: App) -> Player {
-  Player.spawn_in(".", [state_home()], command, state)
-}
-
-pub fn Player.spawn_in(
-  folder: Path,
-  settings: [exec.EnvVar],
-  command: exec.Command,
-  take state: App,
-) -> Player {
-  options = exec.Start {
-    folder,
+// How a game is usually started.
+pub fn on_a_terminal() -> exec.Start {
+  exec.Start {
     input: :terminal,
     output: :terminal,
     error: :terminal,
     rows: 24,
     columns: 80,
-    settings,
+    settings: [state_home()],
     input_permit: exec.any_input(),
   }
+}
 
+// Starts a game, which has to open this seed and level, with all of its workers. With no command,
+// it's given those as options. If the command is a shell, `typed` has to start the game.
+pub fn Player.start(
+  seed: u32,
+  number: LevelNumber,
+  command: exec.Command? = none,
+  options: exec.Start? = none,
+  typed: Str = "",
+) -> Player {
+  usual: exec.Command = "{program()} --seed {seed} --level {number}"
+  var player = Player.spawn(command else usual, options else on_a_terminal(), App.new(seed, number))
+  player.press(typed, "Level {number}  seed {seed} ")
+  player.check_family()
+  player
+}
+
+// Starts a command, and waits for nothing.
+pub fn Player.spawn(
+  command: exec.Command,
+  options: exec.Start,
+  take state: App = App.new(1, 1),
+) -> Player {
   :started(child) = exec.start(command, options) else panic("it didn't start")
   terminal = Exec.stream(child, :input) else panic("it has no terminal")
   Player { child, terminal, pane: tui.Pane.new(80, 24, 0), state }
@@ -226,18 +216,8 @@ pub fn works_here(command: exec.Command) -> Bool {
 }
 
 pub fn check_refused(command: exec.Command, message: Str) {
-  options = exec.Start {
-    input: :terminal,
-    output: :terminal,
-    error: :pipe,
-    rows: 24,
-    columns: 80,
-    settings: [state_home()],
-    input_permit: exec.any_input(),
-  }
-
-  :started(child) = exec.start(command, options) else panic("it didn't start")
-  terminal = Exec.stream(child, :input) else panic("it has no terminal")
+  Player { child, terminal, .. } =
+    Player.spawn(command, exec.Start { ..on_a_terminal(), error: :pipe })
   errors = Exec.stream(child, :error) else panic("the errors are a pipe")
   tasks.limit_waits(patience, () => {
     if terminal.next() is not none { panic("it used the screen, where it should say {message}") }

@@ -2,7 +2,6 @@
 import exec
 import io
 import unix { Process }
-import /src/app { App }
 import /src/family { Card, Steps, WorkerId }
 import /src/levels { LevelNumber }
 import ./keys { down, up }
@@ -30,7 +29,7 @@ fn play_the_long_way(edit player: Player) {
 
 fn stars_follow_par_and_hints() {
   forget_progress()
-  var player = Player.opening("{program()} --seed 3 --level 9", 3, 9)
+  var player = Player.start(3, 9)
   player.sees("par 4  5 moves left")
   play_the_long_way(edit player)
   player.sees("You earned 2 stars")
@@ -45,25 +44,25 @@ fn stars_follow_par_and_hints() {
 
 fn what_was_shown_outlasts_a_kill() {
   forget_progress()
-  var player = Player.opening("{program()} --seed 1 --level 4", 1, 4)
+  var player = Player.start(1, 4)
   player.press("h", "aim 4")
   player.kill()
 
-  player = Player.opening("{program()}", 1, 4)
+  player = Player.start(1, 4, "{program()}")
   player.sees("aim 4")
   player.play_one(4, bea)
   player.play_one(2, dot)
   player.sees("You earned 2 stars")
   player.kill()
 
-  player = Player.opening("{program()}", 1, 5)
+  player = Player.start(1, 5, "{program()}")
   if player.screen().contains("aim") { panic("level 5 has level 4's hint") }
   player.press("l", "Level 4  2 stars")
 }
 
 fn it_carries_on_where_it_left_off() {
   forget_progress()
-  var player = Player.opening("{program()} --seed 1", 1, 1)
+  var player = Player.start(1, 1, "{program()} --seed 1")
   player.play_one(4, bea)
   player.state.next_level()
   player.replace_family("n")
@@ -78,24 +77,25 @@ fn it_carries_on_where_it_left_off() {
   player.state.open(1)
   player.replace_family("l{up}\r")
   player.quit()
-  player = Player.opening("{program()}", 1, 3)
+  player = Player.start(1, 3, "{program()}")
   player.quit()
 
   // Every seed's first level has the same family.
-  player = Player.launch("{program()} --new", App.new(1, 1))
+  player = Player.spawn("{program()} --new", playing.on_a_terminal())
+  player.check_family()
   title = player.screen()
   [_, _, _, "Level", "1", "seed", digits, ..] = title.words().list() else panic("it's not level 1")
   seed = u32(digits.to_int() else panic("{digits} isn't a seed"))
   if seed == 1 { panic("--new took a seed that's been played") }
   player.quit()
-  player = Player.opening("{program()} --level 6", seed, 6)
+  player = Player.start(seed, 6, "{program()} --level 6")
   player.quit()
-  player = Player.opening("{program()} --seed 1", 1, 3)
+  player = Player.start(1, 3, "{program()} --seed 1")
   player.quit()
 }
 
 fn plays_without_saving() {
-  var player = Player.opening("{program()} --seed 1", 1, 1)
+  var player = Player.start(1, 1, "{program()} --seed 1")
   player.sees("Progress isn't being saved: ")
   player.play_one(4, bea)
   player.sees("You earned 3 stars")
@@ -105,6 +105,9 @@ fn plays_without_saving() {
 }
 
 fn what_isnt_progress_is_left_untouched() {
+  forget_progress()
+  var earlier = Player.start(1, 1)
+  earlier.quit()
   names = io.list_names("state/after-you")
   if names.is_empty() { panic("there's no progress to damage") }
   for name in names { io.save("state/after-you/{name}", "not progress") }
@@ -126,7 +129,7 @@ fn what_isnt_progress_is_left_untouched() {
 
 fn the_list_leaves_the_attempt_alone() {
   forget_progress()
-  var player = Player.opening("{program()} --seed 1 --level 4", 1, 4)
+  var player = Player.start(1, 4)
   player.play_one(4, bea)
   player.check_family()
   pids = player.pids()
@@ -143,8 +146,8 @@ fn the_list_leaves_the_attempt_alone() {
 
 fn two_games_keep_the_best_stars() {
   forget_progress()
-  var first = Player.opening("{program()} --seed 3 --level 9", 3, 9)
-  var second = Player.opening("{program()} --seed 3 --level 9", 3, 9)
+  var first = Player.start(3, 9)
+  var second = Player.start(3, 9)
   play_the_short_way(edit first)
   first.sees("You earned 3 stars")
   play_the_long_way(edit second)
@@ -155,15 +158,15 @@ fn two_games_keep_the_best_stars() {
   second.quit()
   first.quit()
 
-  var next = Player.opening("{program()}", 3, 2)
+  var next = Player.start(3, 2, "{program()}")
   next.terminal.add("l")
   for text in ["Level 1  3 stars", "Level 9  3 stars", "Total: 6 "] { next.sees(text) }
 }
 
 fn another_games_hints_count() {
   forget_progress()
-  var first = Player.opening("{program()} --seed 1 --level 4", 1, 4)
-  var second = Player.opening("{program()} --seed 1 --level 4", 1, 4)
+  var first = Player.start(1, 4)
+  var second = Player.start(1, 4)
   first.press("hh", "From the start")
   second.play_one(4, bea)
   second.play_one(2, dot)
@@ -196,12 +199,12 @@ fn check_exit(command: exec.Command, expected: Int) {
 fn the_list_has_every_level_that_was_opened() {
   forget_progress()
   for number in 10..=40 {
-    var brief = Player.spawn("{program()} --seed 1 --level {number}", App.new(1, number))
+    var brief = Player.spawn("{program()} --seed 1 --level {number}", playing.on_a_terminal())
     brief.sees("Level {number} ")
     brief.kill()
   }
 
-  var player = Player.opening("{program()} --level 4294967295", 1, 4294967295)
+  var player = Player.start(1, 4294967295, "{program()} --level 4294967295")
   player.press("l", "▸ Level 4294967295 ")
   for number in 1..=40 {
     player.sees("Total: 0 ")

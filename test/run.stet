@@ -3,7 +3,6 @@ import exec
 import net
 import tasks
 import unix { Process, ProcessControl, SignalKind }
-import /src/app { App }
 import /src/board
 import /src/family { Card, WorkerId }
 import ./keys
@@ -11,6 +10,10 @@ import ./machine { eventually, is_running, proc_file, program, stat_field, ticks
 import ./playing {
   Player, ada, bea, check_refused, cy, dot, last_cpu, live_percent, row_of, works_here,
 }
+
+// Most cases play seed 1's level 9, which is of the largest kind. Those that suspend it type this
+// into a shell, since Linux only lets Ctrl-Z stop a program if there's one that could resume it.
+const game_command = "unset HISTFILE; \"$PROGRAM\" --seed 1 --level 9\r"
 
 // Which of these it says of a newborn depends on whether the kill came before the greeting.
 fn is_shown_dead(screen: Str, id: WorkerId) -> Bool {
@@ -22,7 +25,7 @@ fn wins_under_outside_load() {
   :started(outsider) =
     exec.start("{program()} --worker 0", busy) else panic("the load didn't start")
 
-  var player = Player.start()
+  var player = Player.start(1, 9)
   player.solve()
   player.wait_for_live_shares()
   if ticks(Exec.pid(outsider)) == 0 { panic("there was no outside load") }
@@ -30,7 +33,7 @@ fn wins_under_outside_load() {
 }
 
 fn a_living_family_is_replaced() {
-  var player = Player.start()
+  var player = Player.start(1, 9)
   files_at_first = machine.open_files(Exec.pid(player.child))
   player.solve()
   player.state.restart()
@@ -50,7 +53,7 @@ fn a_living_family_is_replaced() {
 }
 
 fn undoing_leads_back_to_the_start() {
-  var player = Player.start()
+  var player = Player.start(1, 9)
   player.solve()
   player.undo()
   player.wait_for_live_shares()
@@ -73,7 +76,7 @@ fn undoing_leads_back_to_the_start() {
 }
 
 fn restarting_mends_a_broken_family() {
-  var player = Player.start()
+  var player = Player.start(1, 9)
   player.solve()
   old_pids = player.pids()
 
@@ -90,7 +93,7 @@ fn restarting_mends_a_broken_family() {
 }
 
 fn a_killed_branch_has_no_more_children() {
-  var player = Player.start()
+  var player = Player.start(1, 9)
 
   // Flo and Gus are due in Bea's branch, after the third and fourth moves.
   _ = ProcessControl.signal(player.pids()[1], :kill)
@@ -108,7 +111,7 @@ fn catch_dot(edit player: Player) -> Int {
 }
 
 fn a_child_is_killed_at_birth() {
-  var player = Player.launch("{program()} --seed 1 --level 4", App.new(1, 4))
+  var player = Player.start(1, 4)
   _ = ProcessControl.signal(catch_dot(edit player), :kill)
   player.wait_for("that only Dot is dead", screen => {
     is_shown_dead(screen, dot) and [ada, bea, cy].all(id => live_percent(screen, id) is not none)
@@ -125,7 +128,7 @@ fn a_child_is_killed_at_birth() {
 
 // In seed 3's level 9, five workers are there at the start, and Flo and her child Gus come later.
 fn only_the_branch_is_lost_at_birth(victim: WorkerId) {
-  var player = Player.launch("{program()} --seed 3 --level 9", App.new(3, 9))
+  var player = Player.start(3, 9)
   everyone = player.state.level.solved_family()
   earlier = machine.all_pids()
   player.state.restart()
@@ -151,7 +154,7 @@ fn only_the_branch_is_lost_at_birth(victim: WorkerId) {
 }
 
 fn a_slow_child_is_waited_for() {
-  var player = Player.launch("{program()} --seed 1 --level 4", App.new(1, 4))
+  var player = Player.start(1, 4)
   pid = catch_dot(edit player)
   deadline = Clock.monotonic() + 5s
 
@@ -174,7 +177,7 @@ fn a_slow_child_is_waited_for() {
 }
 
 fn an_undo_mends_a_niceness_raised_from_outside() {
-  var player = Player.launch("{program()} --seed 1 --level 4", App.new(1, 4))
+  var player = Player.start(1, 4)
   if not works_here("renice -n 10 -p {player.pids()[1]}") { return }
   player.play_one(4, bea)
   player.wait_for("4 in the game and 10 on the live side", screen => {
@@ -219,7 +222,7 @@ fn plays_only_where_moves_change_the_real_shares() {
   if not help.contains("--seed") { panic("its help was {help}") }
 
   var player =
-    Player.launch("chrt --batch 0 {exec.any_argument(program())} --seed 1 --level 4", App.new(1, 4))
+    Player.start(1, 4, "chrt --batch 0 {exec.any_argument(program())} --seed 1 --level 4")
   player.solve()
   player.wait_for_live_shares()
 }
@@ -228,7 +231,8 @@ fn plays_only_where_moves_change_the_real_shares() {
 fn plays_without_special_rights() {
   if not works_here("setpriv --bounding-set=-all --inh-caps=-all true") { return }
 
-  var player = Player.start_in_shell("setpriv --bounding-set=-all --inh-caps=-all sh -i")
+  var player =
+    Player.start(1, 9, "setpriv --bounding-set=-all --inh-caps=-all sh -i", typed: game_command)
   status = proc_file(player.pids()[0], "status") else panic("the first worker is gone")
   if not status.contains("CapEff:\t0000000000000000") { panic("it still has special rights") }
   player.solve()
@@ -245,7 +249,7 @@ fn check_resting(pids: [Int]) {
 }
 
 fn workers_rest_while_suspended() {
-  var player = Player.start_in_shell("sh -i")
+  var player = Player.start(1, 9, "sh -i", typed: game_command)
   pids = player.pids()
   player.suspend()
   check_resting(pids)
@@ -263,7 +267,7 @@ fn workers_rest_while_suspended() {
 
 // A stopped worker can't notice that its input has ended, so something else has to kill it.
 fn nobody_outlives_a_suspended_game() {
-  var player = Player.start_in_shell("sh -i")
+  var player = Player.start(1, 9, "sh -i", typed: game_command)
   pids = player.pids()
   player.suspend()
   check_resting(pids)
@@ -274,7 +278,7 @@ fn nobody_outlives_a_suspended_game() {
 type Job = foreground | suspended | background
 
 fn the_shell_gets_its_screen_back(job: Job, signal: SignalKind) {
-  var player = Player.start_in_shell("sh -i")
+  var player = Player.start(1, 9, "sh -i", typed: game_command)
   pids = player.pids()
 
   // The game leads the terminal's foreground group.
@@ -300,7 +304,7 @@ fn the_shell_gets_its_screen_back(job: Job, signal: SignalKind) {
 type Ending = quit | ctrl_c | terminated | killed | hung_up
 
 fn nobody_outlives(ending: Ending) {
-  var player = Player.start()
+  var player = Player.start(1, 9)
   player.solve()
   pids = player.pids()
   match ending {
