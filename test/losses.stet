@@ -2,13 +2,12 @@
 import exec
 import file_details
 import io
-import net { Net }
 import tasks
 import unix { SignalKind }
 import /src/levels { LevelNumber }
-import ./keys { ctrl_c, ctrl_l, ctrl_s, down }
+import ./keys { ctrl_l, ctrl_s, down }
 import ./machine { program }
-import ./playing { Player, bea, forget_progress, saved_file }
+import ./playing { Player, Stop, bea, forget_progress, saved_file, usual_stops }
 
 // Starts afresh, and wins seed 1's first level. Returns what was saved before the win too.
 fn win_the_first_level() -> (Player, List<u8>) {
@@ -26,38 +25,22 @@ fn check_the_win_was_kept() {
   next.press("l", "Level 1  3 stars")
 }
 
-type Stop = key(Text) | signal(SignalKind) | closed_terminal
-
 const carry_on = "To carry on, pass --seed 1 --level 2"
 
 // Ends a game, which has to leave just these lines on the shell's screen.
-fn stop(edit player: Player, how: Stop, last_words: [Str]) {
-  match how {
-    :key(key) => player.terminal.add(key)
-    :signal(signal) => _ = Exec.signal(player.child, signal, false)
-    :closed_terminal => Net.close(player.terminal)
-  }
-
+fn end_with(edit player: Player, how: Stop, last_words: [Str]) {
+  player.stop(how)
   if how is not :closed_terminal {
     player.wait_for("just {last_words}", screen => screen.trim().lines() == last_words)
   }
 
-  ended = exec.wait_for_end(player.child)
-  is_right = match how {
-    :key(key) => ended is :exited(code) and code == if key == "q" { 0 } else { 130 }
-    :signal(signal) => ended is :killed(number) and number == signal.number
-    :closed_terminal => ended is :killed(1)
-  }
-
-  if not is_right { panic("it didn't end as it should after {how}") }
+  player.check_ended(how)
 }
-
-const stops: List<Stop> = [:key("q"), :key(ctrl_c), :signal(:term), :signal(:hup), :closed_terminal]
 
 fn a_win_outlasts_an_older_copy(how: Stop) {
   var (player, older) = win_the_first_level()
   io.save(saved_file, older)
-  stop(edit player, how, [carry_on])
+  end_with(edit player, how, [carry_on])
   check_the_win_was_kept()
 }
 
@@ -81,7 +64,7 @@ fn a_win_outlasts_a_stalled_terminal(is_stopped: Bool, signal: SignalKind) {
 
   _ = tasks.sleep(1s)
 
-  _ = Exec.signal(player.child, signal, false)
+  player.stop(:signal(signal))
   _ = exec.wait_for_end(player.child)
   check_the_win_was_kept()
 }
@@ -95,14 +78,14 @@ fn only_a_rare_signal_ends_a_game_that_ignores_it() {
   player.play_one(4, bea)
   player.sees("You earned 3 stars")
   io.save(saved_file, older)
-  stop(edit player, :signal(:usr1), [carry_on])
+  end_with(edit player, :signal(:usr1), [carry_on])
   check_the_win_was_kept()
 }
 
 fn a_deleted_file_is_saved_again(how: Stop, deleted: Path) {
   var (player, _) = win_the_first_level()
   io.remove_tree(deleted)
-  stop(edit player, how, [carry_on])
+  end_with(edit player, how, [carry_on])
   check_the_win_was_kept()
 }
 
@@ -172,7 +155,7 @@ fn the_folder_can_be_a_link() {
   player.play_one(4, bea)
   player.sees("You earned 3 stars")
   if player.screen().contains("isn't being saved") { panic("it warned: {player.screen()}") }
-  stop(edit player, :key("q"), [carry_on])
+  end_with(edit player, :key("q"), [carry_on])
   if file_details.link_target("state/after-you") != "../elsewhere" { panic("the link changed") }
   if io.list_names("elsewhere") != ["progress.json"] { panic("the folder has other files") }
   check_the_win_was_kept()
@@ -182,7 +165,7 @@ fn the_shell_is_told_of_a_failed_save(how: Stop) {
   var (player, _) = win_the_first_level()
   io.save(saved_file, "")
   warning = "after-you: progress wasn't saved: after-you/progress.json can't be understood"
-  stop(edit player, how, [warning, carry_on])
+  end_with(edit player, how, [warning, carry_on])
   if not io.read(saved_file).is_empty() { panic("the empty file was changed") }
 }
 
@@ -211,7 +194,7 @@ fn the_working_folder_makes_no_difference() {
   home: Setting = "{machine.working_folder()}/home"
   var player = win_in("first", home)
   check_empty("first")
-  stop(edit player, :key("q"), [carry_on])
+  end_with(edit player, :key("q"), [carry_on])
   player = Player.start(1, 2, "{program()}", in_folder("second", home))
   player.quit()
   check_empty("second")
@@ -220,7 +203,7 @@ fn the_working_folder_makes_no_difference() {
   reason = "no absolute path in XDG_STATE_HOME or HOME"
   player = win_in("first", "home")
   player.sees("Progress isn't being saved: {reason}")
-  stop(edit player, :key("q"), ["after-you: progress wasn't saved: {reason}", carry_on])
+  end_with(edit player, :key("q"), ["after-you: progress wasn't saved: {reason}", carry_on])
   check_empty("first")
 }
 
@@ -228,12 +211,12 @@ fn main() {
   if playing.skip_if_unplayable() { return }
   playing.leave_the_last_processor()
 
-  for how in stops { a_win_outlasts_an_older_copy(how) }
+  for how in usual_stops { a_win_outlasts_an_older_copy(how) }
   a_win_outlasts_a_stalled_terminal(true, :term)
   a_win_outlasts_a_stalled_terminal(false, :usr1)
   for signal in [SignalKind.usr1, :xcpu] { a_win_outlasts_an_older_copy(:signal(signal)) }
   only_a_rare_signal_ends_a_game_that_ignores_it()
-  for how in stops {
+  for how in usual_stops {
     a_deleted_file_is_saved_again(how, saved_file)
     a_deleted_file_is_saved_again(how, "state/after-you")
   }
@@ -244,6 +227,6 @@ fn main() {
   a_forgotten_seed_is_opened_by_its_next_save()
   a_level_thats_saved_late_counts_as_opened_then()
   the_folder_can_be_a_link()
-  for how in stops { the_shell_is_told_of_a_failed_save(how) }
+  for how in usual_stops { the_shell_is_told_of_a_failed_save(how) }
   the_working_folder_makes_no_difference()
 }

@@ -3,7 +3,7 @@ import exec
 import io
 import net
 import tasks
-import unix { Process, ProcessControl }
+import unix { Process, ProcessControl, SignalKind }
 import extra/tui
 import /src/app { App }
 import /src/board
@@ -160,9 +160,40 @@ pub fn Player.suspend(edit self) {
   @wait_for("the shell's answer", screen => screen.contains("answer 42"))
 }
 
+pub type Stop = key(Text) | signal(SignalKind) | closed_terminal
+
+// q and Ctrl-C, the usual signals, and closing the window.
+pub const usual_stops: List<Stop> = [
+  :key("q"),
+  :key(keys.ctrl_c),
+  :signal(:term),
+  :signal(:hup),
+  :closed_terminal,
+]
+
+pub fn Player.stop(self, how: Stop) {
+  match how {
+    :key(key) => @terminal.add(key)
+    :signal(signal) => _ = Exec.signal(@child, signal, false)
+    :closed_terminal => Net.close(@terminal)
+  }
+}
+
+// Waits for the game to exit, with the code or the signal that suits how it was stopped.
+pub fn Player.check_ended(self, how: Stop) {
+  ended = exec.wait_for_end(@child)
+  is_right = match how {
+    :key(key) => ended is :exited(code) and code == if key == "q" { 0 } else { 130 }
+    :signal(signal) => ended is :killed(number) and number == signal.number
+    :closed_terminal => ended is :killed(1)
+  }
+
+  if not is_right { panic("it didn't end as it should after {how}") }
+}
+
 pub fn Player.quit(edit self) {
   @press("q", "To carry on, pass --seed ")
-  if exec.wait_for_end(@child) is not :exited(0) { panic("it didn't end cleanly") }
+  @check_ended(:key("q"))
 }
 
 pub fn Player.kill(self) { _ = exec.stop(@child, :kill, 1s) }

@@ -1,14 +1,12 @@
 // Plays the built program, and checks its real processes.
 import exec
-import net
 import tasks
 import unix { Process, ProcessControl, SignalKind }
 import /src/board
 import /src/family { Card, WorkerId }
-import ./keys
 import ./machine { eventually, is_running, proc_file, program, stat_field, ticks }
 import ./playing {
-  Player, ada, bea, check_refused, cy, dot, last_cpu, live_percent, row_of, works_here,
+  Player, Stop, ada, bea, check_refused, cy, dot, last_cpu, live_percent, row_of, works_here,
 }
 
 // Most cases play seed 1's level 9, which is of the largest kind. Those that suspend it type this
@@ -301,24 +299,13 @@ fn the_shell_gets_its_screen_back(job: Job, signal: SignalKind) {
   eventually("everyone is gone", () => not (pids + [game]).any(pid => is_running(pid)))
 }
 
-type Ending = quit | ctrl_c | terminated | killed | hung_up
-
-fn nobody_outlives(ending: Ending) {
+fn nobody_outlives(how: Stop) {
   var player = Player.start(1, 9)
   player.solve()
   pids = player.pids()
-  match ending {
-    :quit => player.terminal.add("q")
-    :ctrl_c => player.terminal.add(keys.ctrl_c)
-    :terminated => _ = Exec.signal(player.child, :term, false)
-    :killed => _ = Exec.signal(player.child, :kill, false)
-    :hung_up => Net.close(player.terminal)
-  }
-
-  eventually("the workers are gone after {ending}", () => not pids.any(pid => is_running(pid)))
-  if ending is :quit and exec.wait_for_end(player.child) is not :exited(0) {
-    panic("it didn't end cleanly")
-  }
+  player.stop(how)
+  eventually("the workers are gone after {how}", () => not pids.any(pid => is_running(pid)))
+  player.check_ended(how)
 }
 
 fn main() {
@@ -337,7 +324,7 @@ fn main() {
   plays_without_special_rights()
   workers_rest_while_suspended()
   nobody_outlives_a_suspended_game()
-  for ending in Ending.all { nobody_outlives(ending) }
+  for how in playing.usual_stops + [:signal(:kill)] { nobody_outlives(how) }
   for job in Job.all {
     for signal in [SignalKind.term, :int, :hup] { the_shell_gets_its_screen_back(job, signal) }
   }
