@@ -79,21 +79,11 @@ test "an undo replaces the workers, who are given just the moves that remain" {
   expect Exec.signals.count(signal => signal == :kill) >= 3
 }
 
-test "it won't start if it's too polite itself" {
-  run_as_written()
-  niceness = each(1, 5, 19)
-  Process.niceness = niceness
-  expect main() == 1 and Log.lines.any(line => line.contains("was started at {niceness},"))
-  expect Exec.calls.is_empty()
-}
-
-// The numbers that Linux gives its scheduling policies.
-table Policy  | number: Int {
-  normal      | 0
-  fifo        | 1
-  round_robin | 2
-  batch       | 3
-  idle        | 5
+// The numbers that Linux gives some of its scheduling policies.
+table Policy | number: Int {
+  normal     | 0
+  batch      | 3
+  idle       | 5
 }
 
 const policy_refusal = "after-you: it was started under a scheduling policy that ignores niceness, but has to start under the normal or batch policy"
@@ -107,46 +97,52 @@ fn set_policy(number: Int, priority: u8 = 0) {
   Fs.files["/proc/self/stat"] = line.into_bytes()
 }
 
-test "it won't start under a policy that ignores niceness" {
-  run_as_written()
-  set_policy(each(Policy.idle, Policy.round_robin, Policy.fifo).number)
-  Stdin.after(1s, "q")
-  expect main() == 1 and Log.lines == [policy_refusal]
-  expect Exec.calls.is_empty() and Stdout.out.is_empty() and not Terminal.has_set_mode
-}
-
-type AnyNiceness = Int where -20 <= it <= 19
-
 // This goes past the policies that Linux has today.
 type PolicyNumber = Int where 0 <= it <= 9
+type BelowZero = Int where -20 <= it <= -1
 
-test "however it's scheduled, it starts just when moves can lead to the real shares" (
-  policy: PolicyNumber,
-  priority: u8,
-  niceness: AnyNiceness,
-) {
-  run_as_written()
-  set_policy(policy, priority)
-  Process.niceness = niceness
-  Stdin.after(1s, "q")
-  code = main()
-  if niceness <= 0 and [Policy.normal.number, Policy.batch.number].has(policy) {
-    expect code == 0 and Exec.calls.size == 1
-    return
-  }
-
-  too_polite = "after-you: it was started at {niceness}, but has to start at niceness 0"
-  expect code == 1 and Log.lines == [if niceness > 0 { too_polite } else { policy_refusal }]
+fn check_refused(message: Str) {
+  expect main() == 1 and Log.lines == [message]
   expect Exec.calls.is_empty() and Stdout.out.is_empty() and not Terminal.has_set_mode
 }
+
+test "above niceness 0 it won't start, whatever its policy, and whether or not that's known" (
+  policy: PolicyNumber,
+  priority: u8,
+) {
+  run_as_written()
+  if each(true, false) { set_policy(policy, priority) }
+  niceness = each(1..=19)
+  Process.niceness = niceness
+  Stdin.after(1s, "q")
+  check_refused("after-you: it was started at {niceness}, but has to start at niceness 0")
+}
+
+test "at 0 or below, it starts just under the policies that heed niceness" (
+  below_zero: BelowZero,
+  priority: u8,
+) {
+  run_as_written()
+  policy: PolicyNumber = each(0..=9)
+  set_policy(policy, priority)
+  Process.niceness = each(0, below_zero)
+  Stdin.after(1s, "q")
+  if [Policy.normal.number, Policy.batch.number].has(policy) {
+    expect main() == 0 and Exec.calls.size == 1
+  } else {
+    check_refused(policy_refusal)
+  }
+}
+
+type BadStat = missing | denied | cut_short
 
 test "it starts if its policy can't be found out" {
   run_as_written()
   set_policy(Policy.idle.number)
-  match each(0..3) {
-    0 => Fs.read.answer_next(:failed(:missing))
-    1 => Fs.read.answer_next(:failed(:denied))
-    else => Fs.files["/proc/self/stat"].truncate(90)
+  match each(BadStat.all) {
+    :missing => Fs.read.answer_next(:failed(:missing))
+    :denied => Fs.read.answer_next(:failed(:denied))
+    :cut_short => Fs.files["/proc/self/stat"].truncate(90)
   }
 
   Stdin.after(1s, "q")
@@ -248,18 +244,25 @@ test "--new doesn't take a seed that's been played, even if chance picks one" {
   expect ends_at("--new --level 2") == (9, 2)
 }
 
+table FalseStart | exit_code: u8 {
+  bad_options    | 2
+  too_polite     | 1
+  idle_policy    | 1
+  no_terminal    | 1
+}
+
 // --help ends the whole process, so test/progress.stet tries that.
 test "a run that doesn't reach play writes nothing" {
   run_as_written()
-  (reason, code) = each((0, 2), (1, 1), (2, 1), (3, 1))
+  reason = each(FalseStart.all)
   match reason {
-    0 => Env.arguments = ["--new", "--seed", "1"]
-    1 => Process.niceness = 1
-    2 => set_policy(Policy.idle.number)
-    else => Terminal.attached = false
+    :bad_options => Env.arguments = ["--new", "--seed", "1"]
+    :too_polite => Process.niceness = 1
+    :idle_policy => set_policy(Policy.idle.number)
+    :no_terminal => Terminal.attached = false
   }
 
-  expect main() == code and Fs.changes_tried == 0
+  expect main() == reason.exit_code and Fs.changes_tried == 0
 }
 
 test "q, Ctrl-C and Ctrl-Z work in the list" {
@@ -335,19 +338,26 @@ const rare_signals: List<unix.SignalKind> = [
 
 const all_stops: List<Stop> = usual_stops + rare_signals.map(signal => Stop.signal(signal))
 
-// Types the keys after one second, meddles after two, and stops the game just after that. Returns
-// the exit code. `meddle` is given what was saved before the keys.
-fn play_and_stop(typed: Str, stop: Stop, meddle: concurrent fn(List<u8>)) -> u8 {
+// A game that can't save tries again on each second, so this is between two tries.
+const time_to_meddle = 2100ms
+
+// Types the keys after one second, and later meddles. The game is stopped a moment after that, so
+// only its last save can meet what `meddle` did. `meddle` is given what was saved before the keys.
+// Returns the exit code, and what `meddle` returned.
+fn play_and_stop<R: Owned>(
+  typed: Str,
+  stop: Stop,
+  meddle: concurrent fn(List<u8>) -> R,
+) -> (u8, R) {
+  before_the_keys = 500ms
   Stdin.after(1s, typed)
-  stop.schedule(2101ms)
-  (code, _) = tasks.all(main, () => {
-    _ = tasks.sleep(500ms)
+  stop.schedule(time_to_meddle + 1ms)
+  tasks.all(main, () => {
+    _ = tasks.sleep(before_the_keys)
     older = copy Fs.files.get(saved_file) else []
-    _ = tasks.sleep(1600ms)
+    _ = tasks.sleep(time_to_meddle - before_the_keys)
     meddle(older)
   })
-
-  code
 }
 
 type Meddling = older_copy | deleted | folder_deleted
@@ -392,35 +402,28 @@ table Press | keys: Str {
   list      | "l"
 }
 
-shared port Witness = Sight { note, seen }
-
-type Sight { saved: Saved = Saved.new() }
-
-fn Sight.note(edit self, saved: Saved) { @saved = saved }
-
-fn Sight.seen(self) -> Saved { @saved }
-
 test "whatever is played and done to the file, ending saves all that the game knew" (
   presses: List<Press>,
   meddling: Meddling,
-) with Witness = Sight {} {
+) {
   set_time_limit(5m)
   run_as_written()
 
   // However many keys there are, they're all played before the file is read.
   sim.set_max_delay(0ms)
   stop = each(all_stops)
-  _ = play_and_stop(presses.map(press => press.keys).join(""), stop, older => {
-    Witness.note(store.load() catch e { panic("{e}") })
+  (_, known) = play_and_stop(presses.map(press => press.keys).join(""), stop, older => {
+    saved = store.load() catch e { panic("{e}") }
     meddling.apply(older)
 
     // A fake signal that isn't caught doesn't kill the game, so this keeps it from running for
     // ever.
     Stdin.after(1s, "q")
+    saved
   })
 
   if stop is :signal(signal) { expect Signals.exit_signal == signal }
-  expect store.load().progress == Witness.seen().progress and Log.lines.is_empty()
+  expect store.load().progress == known.progress and Log.lines.is_empty()
 }
 
 // Another game, which is stuck in the middle of a save for this long.
@@ -475,7 +478,7 @@ test "quitting says so if the file was empty all along, or was emptied after the
   run_as_written()
   if each(true, false) { Fs.files[saved_file] = [] }
   (key, code) = each(("q", 0), (ctrl_c, 130))
-  expect play_and_stop(level_1, :key(key), _ => { Fs.files[saved_file] = [] }) == code
+  expect play_and_stop(level_1, :key(key), _ => { Fs.files[saved_file] = [] }).0 == code
   expect Stdout.out.ends_with("To carry on, pass --seed 1 --level 2\n")
   expect Log.lines == [not_understood] and Fs.files[saved_file].is_empty()
 }
@@ -483,7 +486,7 @@ test "quitting says so if the file was empty all along, or was emptied after the
 test "it says nothing if the empty file is moved away just in time" {
   run_as_written()
   Fs.files[saved_file] = []
-  expect play_and_stop(level_1, :key("q"), older => Meddling.deleted.apply(older)) == 0
+  expect play_and_stop(level_1, :key("q"), older => Meddling.deleted.apply(older)).0 == 0
   expect Log.lines.is_empty() and store.load().progress.total(1) == 3
 }
 
