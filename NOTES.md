@@ -29,11 +29,11 @@
 ## Other rules
 
 ### Starting and ending
-- The game refuses to start above niceness 0. If an ordinary user's game is reniced later, play goes on,
-  but after a restart, an undo or a new level it has no workers, and says so.
-- A refusal goes to standard error, and the game exits with 1, without starting a worker, touching the
-  screen or writing a file. `--help` and a bad option are answered first, then the niceness, and then
-  the scheduling policy. If the policy can't be found out, the game starts.
+- A refusal to start goes to standard error, and the game exits with 1, without starting a worker or
+  touching the screen. `--help` and a bad option are answered first, then the niceness, and then the
+  scheduling policy. If the policy can't be found out, the game starts.
+- If an ordinary user's game is reniced during play, play goes on, but after a restart, an undo or a new
+  level it has no workers, and says so.
 - Any signal that would kill the game and can be caught ends play as SIGTERM does, and the game then
   exits by it. SIGTERM, SIGINT, SIGHUP and SIGQUIT do nothing if they were ignored when it started, but
   the rarer ones, such as SIGUSR1, end it even then.
@@ -48,8 +48,7 @@
 - u goes back as far as the start of this try, and does nothing in the list. The line of keys has
   "u undo" just when it would do something, and "Out of moves" offers it. A win that's taken back and
   made again is scored afresh.
-- Hints always describe the known solution from its first move. h does nothing once the level is won or
-  out of moves.
+- Hints always describe the known solution from its first move.
 - The list has no locked levels. The workers keep working while it's open, and Enter replaces them, even
   on the current level.
 
@@ -64,8 +63,8 @@
   killed before then, which shows within two seconds on a quiet machine, or if it's born into a killed
   branch. So is everyone, with the reason, if the first worker can't be started.
 - If someone else kills a worker, its branch goes with it and is shown as gone, and the others carry on.
-  If someone else raises its niceness, only the live side shows that. The level can still be played and
-  won, and a restart or an undo mends both.
+  If someone else raises its niceness, only the live side shows that, and the game doesn't lower it again.
+  The level can still be played and won, and a restart or an undo mends both.
 - A live share is a worker's part of what the whole family got, over at most the last 4 seconds.
   Measuring starts afresh when a niceness changes, or a worker comes or goes. While a started worker's
   entry in /proc can't be read, it's "measuring", and the reason is shown.
